@@ -1,0 +1,45 @@
+// A slow model of the guides, written from the posted wording. It keeps the whole conversation, and
+// calls none of the game's functions.
+import ./guides { Exchange, Question, World }
+
+data Spoken { question: Question, said: Bool, was_true: Bool }
+
+fn true_answer(world: World, before: [Spoken], question: Question) -> Bool {
+  match question.topic {
+    :is_safe(route) => world.safe == route
+    :follows(guide, pattern) => world.cast[Int(guide)] == pattern
+    :would_call_safe(guide, route) => {
+      spoken_answer(world, before, Question { to: guide, topic: :is_safe(route) })
+    }
+  }
+}
+
+fn spoken_answer(world: World, before: [Spoken], question: Question) -> Bool {
+  truth = true_answer(world, before, question)
+  ordinal = 1 + before.count(earlier => earlier.question.to == question.to)
+  previous = before.last_items(1)
+  by_another = previous.filter(earlier => earlier.question.to != question.to)
+  match world.cast[Int(question.to)] {
+    :honest => truth
+    :liar => not truth
+    :seesaw => if ordinal % 2 == 0 { not truth } else { truth }
+    :rival => if by_another.any(earlier => earlier.was_true) { not truth } else { truth }
+    :wary => if ordinal == 1 { not truth } else { truth }
+    :yeasayer => true
+    :touchy => if previous.size > by_another.size { not truth } else { truth }
+    :fox => if question.topic is :follows(_, _) | :would_call_safe(_, _) { truth } else { not truth }
+    :mimic => if by_another.any(earlier => not earlier.was_true) { not truth } else { truth }
+    :parrot => previous.first()?.said else truth
+  }
+}
+
+// What a traveler hears who asks these questions in this world.
+pub fn transcript(world: World, questions: [Question]) -> List<Exchange> {
+  var spoken = List<Spoken>()
+  for question in questions {
+    said = spoken_answer(world, spoken, question)
+    spoken.push(Spoken { question, said, was_true: said == true_answer(world, spoken, question) })
+  }
+
+  spoken.map(line => Exchange { question: line.question, said: line.said })
+}
