@@ -59,6 +59,12 @@ fn Pattern.lies(self, memory: Memory, question: Question, truth: Bool) -> Bool {
 
 pub fn World.pattern(self, guide: Guide) -> Pattern { @cast[Int(guide)] }
 
+pub fn World.with_pattern(self, guide: Guide, pattern: Pattern) -> World {
+  var cast = @cast
+  cast[Int(guide)] = pattern
+  World { safe: @safe, cast }
+}
+
 fn World.voice(self, memory: Memory, question: Question, truth: Bool) -> Bool {
   truth != @pattern(question.to).lies(memory, question, truth)
 }

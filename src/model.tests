@@ -27,7 +27,11 @@ fn spoken_answer(world: World, before: [Spoken], question: Question) -> Bool {
     :wary => if ordinal == 1 { not truth } else { truth }
     :yeasayer => true
     :touchy => if previous.size > by_another.size { not truth } else { truth }
-    :fox => if question.topic is :follows(_, _) | :would_call_safe(_, _) { truth } else { not truth }
+    :fox => if question.topic is :follows(_, _) | :would_call_safe(_, _) {
+      truth
+    } else {
+      not truth
+    }
     :mimic => if by_another.any(earlier => not earlier.was_true) { not truth } else { truth }
     :parrot => previous.first()?.said else truth
   }

@@ -1,0 +1,120 @@
+// What a traveler knows on reaching a fork, and what follows from that and the answers. Nothing
+// here can see which world is the real one.
+import ./guides { Exchange, Guide, Pattern, Question, Route, Topic, World }
+
+pub type Count = Int where 2 <= it <= 4
+
+// Each guide follows a different one of the `posted` patterns. Some may be left over.
+pub data Fork { guide_count: Count, route_count: Count, posted: List<Pattern> }
+
+pub fn Fork.has_guide(self, guide: Guide) -> Bool { Int(guide) < @guide_count }
+
+pub fn Fork.guides(self) -> List<Guide> { Guide.all.filter(guide => @has_guide(guide)) }
+
+pub fn Fork.routes(self) -> List<Route> {
+  all: List<Route> = [0, 1, 2, 3]
+  all.filter(route => route < @route_count)
+}
+
+// Guides won't talk about themselves. If they did, "Would you call it safe?" would often get the
+// truth from a liar, and settle most forks with no thought.
+pub fn Fork.can_ask(self, question: Question) -> Bool {
+  @has_guide(question.to) and match question.topic {
+    :is_safe(route) => route < @route_count
+    :follows(other, pattern) => @has_guide(other) and other != question.to and @posted.has(pattern)
+    :would_call_safe(other, route) => {
+      @has_guide(other) and other != question.to and route < @route_count
+    }
+  }
+}
+
+// Every question that can be asked here, plainest first.
+pub fn Fork.questions(self) -> List<Question> {
+  var topics: List<Topic> = @routes().map(route => Topic.is_safe(route))
+  for other in @guides() {
+    for pattern in @posted { topics.push(:follows(other, pattern)) }
+  }
+
+  for other in @guides() {
+    for route in @routes() { topics.push(:would_call_safe(other, route)) }
+  }
+
+  topics.flat_map(topic => @guides().map(to => Question { to, topic })).filter(it => @can_ask(it))
+}
+
+// An empty seat is never asked or asked about. It counts as Honest, so that no world comes up
+// twice.
+pub fn Fork.allows(self, world: World) -> Bool {
+  world.safe < @route_count and every seat in 0..4 {
+    if seat < @guide_count {
+      @posted.has(world.cast[seat])
+        and every other in 0..seat { world.cast[other] != world.cast[seat] }
+    } else {
+      world.cast[seat] == :honest
+    }
+  }
+}
+
+// Each of `worlds` with each pattern that could be in `seat`.
+fn Fork.recast(self, worlds: [World], seat: Guide) -> List<World> {
+  claim every world in worlds {
+    every pattern: Pattern {
+      if @posted.has(pattern) or pattern == :honest {
+        result.has(world.with_pattern(seat, pattern))
+      }
+    }
+  }
+
+  choices = Pattern.all.filter(pattern => @posted.has(pattern) or pattern == :honest)
+  worlds.flat_map(world => choices.map(pattern => world.with_pattern(seat, pattern)))
+}
+
+pub fn Fork.worlds(self) -> List<World> {
+  claim every world: World { result.has(world) == @allows(world) }
+
+  uncast = @routes().map(safe => World { safe, cast: [:honest; 4] })
+  with_a = @recast(uncast, :a)
+  with_b = @recast(with_a, :b)
+  with_c = @recast(with_b, :c)
+  with_d = @recast(with_c, :d)
+  prove every world: World {
+    if @allows(world) { with_d.has(world) }
+  } by {
+    if @allows(world) {
+      bare = World { safe: world.safe, cast: [:honest; 4] }
+      prove uncast.has(bare)
+      one = bare.with_pattern(:a, world.cast[0])
+      prove with_a.has(one)
+      two = one.with_pattern(:b, world.cast[1])
+      prove with_b.has(two)
+      three = two.with_pattern(:c, world.cast[2])
+      prove with_c.has(three)
+      four = three.with_pattern(:d, world.cast[3])
+      prove with_d.has(four)
+      prove four == world
+    }
+  }
+
+  with_d.filter(world => @allows(world))
+}
+
+// The worlds that a traveler who has heard these answers can't rule out.
+pub fn Fork.worlds_fitting(self, heard: [Exchange]) -> List<World> {
+  claim every world: World { result.has(world) == (@allows(world) and world.fits(heard)) }
+
+  @worlds().filter(world => world.fits(heard))
+}
+
+// The paths that could still be the safe one.
+pub fn Fork.open_routes(self, heard: [Exchange]) -> List<Route> {
+  claim every world: World {
+    if @allows(world) and world.fits(heard) { result.has(world.safe) }
+  }
+
+  claim every route in result {
+    any world: World { @allows(world) and world.fits(heard) and world.safe == route }
+  }
+
+  worlds = @worlds_fitting(heard)
+  @routes().filter(route => worlds.any(world => world.safe == route))
+}
