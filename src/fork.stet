@@ -118,3 +118,8 @@ pub fn Fork.open_routes(self, heard: [Exchange]) -> List<Route> {
   worlds = @worlds_fitting(heard)
   @routes().filter(route => worlds.any(world => world.safe == route))
 }
+
+// Everything that the traveler has been told at one fork.
+pub data Visit { fork: Fork, allowance: Size, heard: List<Exchange> }
+
+pub fn Visit.questions_left(self) -> Size { @allowance - @heard.size }

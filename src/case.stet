@@ -1,0 +1,63 @@
+// A fork in play. This is the only module that holds the secret.
+import ./fork { Fork, Visit }
+import ./guides { Exchange, Memory, Pattern, Question, Route, World }
+import ./solver { Plan }
+
+// Some plan reaches the safe path within the allowance, whichever world is the real one.
+spec fn is_fair(fork: Fork, allowance: Size) -> Bool {
+  any plan: Plan {
+    every world: World {
+      if fork.allows(world) { plan.succeeds_in(fork, world, Memory {}, allowance) }
+    }
+  }
+}
+
+pub type Case { pub readonly visit: Visit, secret: World }
+  claim is_fair(@visit.fork, @visit.allowance)
+
+  // The safe path is on the signpost, and each guide has a different posted pattern.
+  claim @visit.fork.allows(@secret)
+
+  // Every answer so far has followed its guide's pattern.
+  claim @secret.fits(@visit.heard)
+  claim @visit.heard.size <= @visit.allowance
+
+pub type Refusal = no_questions_left | cannot_be_asked
+
+// A wrong turn gives nothing else away.
+pub type Outcome = safe(cast: [Pattern; 4]) | wrong
+
+// Returns none unless `plan` shows that the case is fair, and the fork allows `secret`.
+pub fn Case.checked(fork: Fork, allowance: Size, plan: Plan, secret: World) -> Case? {
+  claim if result is some(case) {
+    case.visit == Visit { fork, allowance, heard: [] } and case.secret == secret
+  }
+
+  if not fork.allows(secret) or not plan.never_fails(fork, allowance) { return none }
+  Case { visit: Visit { fork, allowance, heard: [] }, secret }
+}
+
+pub fn Case.ask(edit self, question: Question) {
+  claim @secret == old @secret
+  claim @visit.fork == old @visit.fork and @visit.allowance == old @visit.allowance
+  claim succeeds == ((old @visit.heard).size < @visit.allowance and @visit.fork.can_ask(question))
+  claim if fails { @visit.heard == old @visit.heard }
+  claim if succeeds {
+    @visit.heard == old @visit.heard + [Exchange { question, said: true }]
+      or @visit.heard == old @visit.heard + [Exchange { question, said: false }]
+  }
+
+  if @visit.questions_left() == 0 { fail Refusal.no_questions_left }
+  if not @visit.fork.can_ask(question) { fail Refusal.cannot_be_asked }
+  said = @secret.reply(@secret.recall(@visit.heard), question)
+  @visit.heard.push(Exchange { question, said })
+}
+
+pub fn Case.walk(self, route: Route) -> Outcome {
+  claim (result is :safe(_)) == (route == @secret.safe)
+
+  // A traveler who has ruled out every other path is never punished for it.
+  claim if @visit.fork.open_routes(@visit.heard) == [route] { result is :safe(_) }
+
+  if route == @secret.safe { :safe(@secret.cast) } else { :wrong }
+}

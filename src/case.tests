@@ -1,0 +1,31 @@
+import ./model
+
+const classic = Fork { guide_count: 2, route_count: 2, posted: [:honest, :liar] }
+const roundabout = Question { to: :b, topic: :would_call_safe(:a, 0) }
+const sound = Plan.ask(roundabout, :go(1), :go(0))
+const secret = World { safe: 1, cast: [:liar, :honest, :honest, :honest] }
+
+fn classic_case(allowance: Size) -> Case {
+  Case.checked(classic, allowance, sound, secret) else panic("the classic case is fair")
+}
+
+test "a case that needs luck, or has an impossible secret, can't be made" {
+  expect Case.checked(classic, 0, sound, secret) is none
+  expect Case.checked(classic, 2, :go(1), secret) is none
+  expect Case.checked(classic, 2, sound, World { ..secret, safe: 2 }) is none
+  expect Case.checked(classic, 2, sound, secret.with_pattern(:b, :liar)) is none
+}
+
+test "a refused question costs nothing, and the allowance is exact" {
+  var case = classic_case(2)
+  expect case.ask(Question { to: :c, topic: :is_safe(0) }) fails :cannot_be_asked
+  case.ask(roundabout)
+  case.ask(roundabout)
+  expect case.ask(roundabout) fails :no_questions_left
+  expect case.visit.heard == model.transcript(secret, [roundabout, roundabout])
+}
+
+test "only the safe path reveals the guides" {
+  expect classic_case(1).walk(1) == :safe(secret.cast)
+  expect classic_case(1).walk(0) == :wrong
+}
