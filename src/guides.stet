@@ -7,12 +7,13 @@ pub type Guide = a | b | c | d
 pub type Route = Int where 0 <= it < 4
 
 // `rule` is the wording that's posted for the player, so `Pattern.lies` has to match it exactly.
+// The patterns are in the order that the traveler meets them.
 pub table Pattern | key: Char | title: Str | rule: Str {
   honest          | 'h'       | "Honest"   | "Never lies."
   liar            | 'l'       | "Liar"     | "Always lies."
-  seesaw          | 's'       | "Seesaw"   | "Lies only in their own 2nd, 4th and 6th answers."
-  rival           | 'r'       | "Rival"    | "Lies only right after another guide told the truth."
+  seesaw          | 's'       | "Seesaw"   | "Lies only in their own 2nd answer, 4th, and so on."
   wary            | 'w'       | "Wary"     | "Lies only in their own first answer."
+  rival           | 'r'       | "Rival"    | "Lies only right after another guide told the truth."
   yeasayer        | 'y'       | "Yeasayer" | "Always says Yes, true or not."
   touchy          | 't'       | "Touchy"   | "Lies only if they also gave the answer just before."
   fox             | 'f'       | "Fox"      | "Lies unless the question is about another guide."

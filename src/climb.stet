@@ -1,0 +1,62 @@
+// The way across the island, and how a case is made for each stage of it.
+import random { Rng }
+import ./case { Case }
+import ./fork { Count, Fork }
+import ./guides { Pattern }
+import ./solver { Plan }
+
+// Each stage posts its `debut`, and draws the rest from the patterns before that one. `par` is the
+// fewest questions that are sure to be enough, and `spare` is how many more the traveler gets.
+pub table Stage | debut: Pattern | guides: Count | routes: Count | posted: Size | par: Size
+    | spare: Size {
+  landing   | :liar     | 2 | 2 | 2 | 1 | 2
+  dunes     | :seesaw   | 2 | 3 | 2 | 2 | 2
+  mangroves | :wary     | 3 | 2 | 3 | 2 | 2
+  jungle    | :rival    | 3 | 3 | 3 | 3 | 2
+  falls     | :yeasayer | 2 | 2 | 3 | 3 | 2
+  ruins     | :touchy   | 3 | 4 | 3 | 3 | 1
+  crater    | :fox      | 3 | 2 | 4 | 3 | 1
+  ridge     | :mimic    | 3 | 3 | 4 | 4 | 1
+  cliffs    | :parrot   | 4 | 3 | 4 | 4 | 0
+}
+
+pub fn Stage.next(self) -> Stage? { Stage.all.get(Int(self) + 1).map(stage => stage) }
+
+pub fn Stage.allowance(self) -> Size { @par + @spare }
+
+// Every way to pick `count` of the patterns, keeping their order.
+fn selections(patterns: [Pattern], count: Size) -> List<List<Pattern>> {
+  if count == 0 { return [[]] }
+  var found = List<List<Pattern>>()
+  for at, last in patterns {
+    for earlier in selections(patterns[..at], count - 1) { found.push(earlier + [last]) }
+  }
+
+  found
+}
+
+// The forks that have this stage's shape. Some are too easy for it, and some too hard.
+fn Stage.candidates(self) -> List<Fork> {
+  selections(Pattern.all[..Int(@debut)], @posted - 1).map(others => {
+    Fork { guide_count: @guides, route_count: @routes, posted: others + [@debut] }
+  })
+}
+
+// The best plan for the fork, if it's exactly as hard as this stage should be.
+fn Stage.plan_at_par(self, fork: Fork) -> Plan? {
+  plan = try solver.best_plan(fork, [], @par)
+  if plan.length() == @par { plan } else { none }
+}
+
+// The secret is drawn last, and evenly from every world, so the posted patterns are no clue to it.
+pub fn Stage.generate(self, edit rng: Rng) -> Case {
+  var forks = @candidates()
+  rng.shuffle(edit forks)
+  for fork in forks {
+    plan = @plan_at_par(fork) else continue
+    secret = rng.choice(fork.worlds()) else panic("a fork has a pattern for each guide")
+    return Case.checked(fork, @allowance(), plan, secret) else panic("the solver's plan is sound")
+  }
+
+  panic("each stage has a fork at its par")
+}
