@@ -1,0 +1,48 @@
+import ./solver
+
+fn Journey.route_that_is(self, is_safe: Bool) -> Route {
+  routes = @case.visit.fork.routes().filter(route => (@case.walk(route) is :safe(_)) == is_safe)
+  routes[0]
+}
+
+fn Journey.reason_it_out(edit self) {
+  loop {
+    visit = copy @case.visit
+    match solver.best_plan(visit.fork, visit.heard, visit.questions_left()) else panic("no plan") {
+      :ask(question, _, _) => @ask(question)
+      :go(route) => return @walk(route)
+    }
+  }
+}
+
+test "careful questioning crosses the island with every star and lantern" {
+  set_time_limit(120s)
+  var journey = Journey.new(1)
+  for stage in Stage.all {
+    expect journey.stage() == stage
+    journey.reason_it_out()
+    journey.move_on()
+  }
+
+  expect journey.phase == :crossed and journey.stars() == 9 and journey.lanterns == 3
+}
+
+test "a lucky guess passes the fork, but earns no star" {
+  var journey = Journey.new(1)
+  journey.walk(journey.route_that_is(true))
+  journey.move_on()
+  expect journey.stage() == :dunes and journey.crossings == [:lucky] and journey.stars() == 0
+}
+
+test "each wrong turn costs a lantern and brings a fresh case, and the third ends the journey" {
+  var journey = Journey.new(1)
+  for lanterns in [3, 2, 1] {
+    expect journey.phase == :questioning and journey.stage() == :landing
+    expect journey.lanterns == lanterns and journey.case.visit.heard.is_empty()
+    journey.ask(Question { to: :a, topic: :is_safe(0) })
+    journey.walk(journey.route_that_is(false))
+    journey.move_on()
+  }
+
+  expect journey.phase == :stranded and journey.crossings.is_empty()
+}
