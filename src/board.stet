@@ -1,0 +1,191 @@
+// Draws a fork: the guides, the signpost, the posted patterns, the transcript and the question
+// that's being put together.
+import extra/tui { Frame, Run, Style }
+import ./app { App }
+import ./draft { Choice, Draft }
+import ./fork { Visit }
+import ./guides { Guide }
+import ./ink { faint, gold, plain, run, strong }
+import ./places
+import ./words { Names }
+
+pub const min_columns = 80
+pub const min_rows = 24
+
+const max_width = 112
+const margin_width = 16
+const guide_width = 11
+const signpost_width = 20
+
+// Wide enough for the longest question and its number.
+const answer_column = 51
+
+// Where each part begins. The sheet is centered on a wide screen.
+data Layout {
+  left: Int,
+  margin: Int,
+  right: Int,
+  scene: Int,
+  posted: Int,
+  transcript: Int,
+  prompt: Int,
+}
+
+// The parts are stacked from the bottom up, with a gap between them if there's room.
+fn lay_out(frame: Frame, visit: Visit) -> Layout {
+  width = min(frame.columns, max_width)
+  left = (frame.columns - width) / 2
+  gap = if frame.rows >= 30 { 1 } else { 0 }
+  prompt = frame.rows - 5
+  transcript = prompt - gap - 1 - visit.allowance
+  posted = transcript - gap - 1 - visit.fork.posted.size
+  scene = posted - gap - 5
+  right = left + width
+  Layout { left, margin: right - margin_width, right, scene, posted, transcript, prompt }
+}
+
+pub fn draw(edit frame: Frame, app: App) {
+  visit = app.journey.case.visit
+  names = app.journey.names
+  layout = lay_out(frame, visit)
+  draw_guides(edit frame, layout, visit, names, app.draft)
+  frame.put_row(layout.left + 1, layout.scene + 4, speech(visit, names, app.draft))
+  draw_signpost(edit frame, layout, visit, names, app.draft)
+  draw_posted(edit frame, layout, visit)
+  draw_transcript(edit frame, layout, visit, names)
+  draw_prompt(edit frame, layout, visit, names, app.draft)
+}
+
+fn draw_heading(edit frame: Frame, layout: Layout, row: Int, title: [Run]) {
+  frame.put(layout.left, row, "─".repeat(layout.right - layout.left), faint)
+  frame.put(layout.left + 1, row, " ".repeat(tui.row_width(title)), plain)
+  frame.put_row(layout.left + 1, row, title)
+}
+
+fn draw_guides(edit frame: Frame, layout: Layout, visit: Visit, names: Names, draft: Draft) {
+  for seat, guide in visit.fork.guides() {
+    person = names.party.person(guide)
+    column = layout.left + 1 + seat * guide_width
+    is_listening = draft.listener() == guide
+    style = Style { ..ink.of_guide(guide), bold: is_listening }
+    for row, line in person.portrait { frame.put(column, layout.scene + row, line, style) }
+    name = run(person.name, Style { ..style, reverse: is_listening })
+    frame.put_row(column, layout.scene + 3, [run("{guide.name} ", gold), name])
+  }
+}
+
+// The last thing that a guide said, or the greeting of one who's being addressed for the first
+// time.
+fn speech(visit: Visit, names: Names, draft: Draft) -> List<Run> {
+  if draft.listener() is some(guide) and not visit.heard.any(line => line.question.to == guide) {
+    return quote(names, guide, names.party.person(guide).greeting)
+  }
+
+  latest = visit.heard.last() else return [run("The guides look you up and down.", faint)]
+  speaker = latest.question.to
+  quote(names, speaker, names.party.person(speaker).phrase(latest.said, visit.heard.size - 1))
+}
+
+fn quote(names: Names, guide: Guide, saying: Str) -> List<Run> {
+  person = names.party.person(guide)
+  speaker = run("{person.name}, {person.trade}: ", ink.of_guide(guide))
+  [speaker, run("“{saying}”", Style { italic: true })]
+}
+
+fn draw_signpost(edit frame: Frame, layout: Layout, visit: Visit, names: Names, draft: Draft) {
+  for route in visit.fork.routes() {
+    branch = if route == 0 {
+      "  ╭─"
+    } else if route < visit.fork.route_count - 1 {
+      if route == 1 { "──┼─" } else { "  ├─" }
+    } else {
+      if route == 1 { "──┴─" } else { "  ╰─" }
+    }
+
+    style = Style { bold: true, reverse: draft == :facing(route) }
+    name = run(places.route_name(names.stage, route), style)
+    row: List<Run> = [run(branch), run(" {route + 1} ", gold), name]
+    frame.put_row(layout.margin - signpost_width + 1, layout.scene + route, row)
+  }
+}
+
+fn draw_posted(edit frame: Frame, layout: Layout, visit: Visit) {
+  has_spare = visit.fork.posted.size > visit.fork.guide_count
+  note = if has_spare { "a different one each, with one left over" } else { "a different one each" }
+  draw_heading(edit frame, layout, layout.posted, [run(" Patterns", strong), run(": {note} ")])
+  for at, pattern in visit.fork.posted {
+    row: List<Run> = [
+      run("{pattern.key} ", gold),
+      run(pattern.title.pad_end(9), strong),
+      run(pattern.rule),
+    ]
+    frame.put_row(layout.left + 1, layout.posted + 1 + at, row)
+  }
+}
+
+fn draw_transcript(edit frame: Frame, layout: Layout, visit: Visit, names: Names) {
+  left = visit.questions_left()
+  count = run(
+    ": {left.with_noun("question", "questions")} left ",
+    if left == 0 { ink.bad } else { plain },
+  )
+  draw_heading(edit frame, layout, layout.transcript, [run(" Transcript", strong), count])
+  for at in 0..visit.allowance {
+    row = layout.transcript + 1 + at
+    frame.put(layout.left + 1, row, "#{at + 1}", faint)
+    exchange = visit.heard.get(at) else continue
+    speaker = exchange.question.to
+    frame.put(layout.left + 4, row, names.question(exchange.question), ink.of_guide(speaker))
+    if layout.right - layout.left == max_width {
+      phrase = names.party.person(speaker).phrase(exchange.said, at)
+      frame.put(layout.left + answer_column, row, phrase, plain)
+    }
+
+    frame.put(layout.left + answer_column, row, words.answer(exchange.said), strong)
+  }
+}
+
+fn prompt(visit: Visit, names: Names, draft: Draft) -> Text {
+  match draft {
+    :empty if visit.questions_left() == 0 => "The guides will say no more. Time to choose."
+    :empty => "Whom will you ask?"
+    :addressed(to) => "“{names.guide(to)}, …”  Ask if a path is safe, or ask about another guide."
+    :about(to, other) => {
+      subject = names.guide(other)
+      "“{names.guide(to)}, …”  Ask if {subject} would call a path safe, or follows a pattern."
+    }
+    :ready(question) => "“{names.question(question)}”"
+    :leaving => "Which path will you take?"
+    :facing(route) => "Take {names.route(route)}? There's no turning back."
+  }
+}
+
+fn option(names: Names, choice: Choice) -> List<Run> {
+  meaning: Text = match choice {
+    :guide(guide) => names.guide(guide)
+    :route(route) => places.route_name(names.stage, route)
+    :pattern(pattern) => pattern.title
+    :leave => "go: choose a path"
+  }
+
+  ink.key("{choice.key()}", meaning)
+}
+
+fn draw_prompt(edit frame: Frame, layout: Layout, visit: Visit, names: Names, draft: Draft) {
+  draw_heading(edit frame, layout, layout.prompt, [])
+  frame.put(layout.left + 1, layout.prompt + 1, prompt(visit, names, draft), strong)
+
+  // Paths have a row of their own, since they and the patterns don't always fit on one.
+  var routes = List<Run>(), others = List<Run>()
+  for (choice, _) in draft.options(visit) {
+    edit row = if choice is :route(_) { routes } else { others }
+    row += option(names, choice)
+  }
+
+  if draft is :ready(_) { others += ink.key("Enter", "ask") }
+  if draft is :facing(_) { others += ink.key("Enter", "walk") }
+  if draft != :empty { others += ink.key("Backspace", "undo") }
+  frame.put_row(layout.left + 3, layout.prompt + 2, routes)
+  frame.put_row(layout.left + 3, layout.prompt + if routes.is_empty() { 2 } else { 3 }, others)
+  frame.put(layout.left + 1, layout.prompt + 4, "q quit", faint)
+}
