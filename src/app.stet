@@ -1,8 +1,13 @@
 // The state of the interface, and what the player can do to it.
 import ./draft { Draft }
 import ./journey { Journey }
+import ./notebook { Notebook }
 
-pub type App { pub journey: Journey, pub readonly draft: Draft = :empty }
+pub type App {
+  pub readonly journey: Journey,
+  pub readonly draft: Draft = :empty,
+  pub notebook: Notebook = Notebook.new(),
+}
 
 pub fn App.new(seed: Int) -> App { App { journey: Journey.new(seed) } }
 
@@ -27,4 +32,7 @@ pub fn App.confirm(edit self) {
   @draft = :empty
 }
 
-pub fn App.move_on(edit self) { @journey.move_on() }
+pub fn App.move_on(edit self) {
+  @journey.move_on()
+  @notebook = Notebook.new()
+}

@@ -1,11 +1,12 @@
-// Draws a fork: the guides, the signpost, the posted patterns, the transcript and the question
-// that's being put together.
+// Draws a fork: the guides, the signpost, the posted patterns, the transcript, the notebook and the
+// question that's being put together.
 import extra/tui { Frame, Run, Style }
 import ./app { App }
 import ./draft { Choice, Draft }
 import ./fork { Visit }
 import ./guides { Guide }
 import ./ink { faint, gold, plain, run, strong }
+import ./notebook { Cell, Mark, Notebook }
 import ./places
 import ./words { Names }
 
@@ -53,6 +54,7 @@ pub fn draw(edit frame: Frame, app: App) {
   draw_signpost(edit frame, layout, visit, names, app.draft)
   draw_posted(edit frame, layout, visit)
   draw_transcript(edit frame, layout, visit, names)
+  draw_notebook(edit frame, layout, visit, app.notebook)
   draw_prompt(edit frame, layout, visit, names, app.draft)
 }
 
@@ -145,6 +147,55 @@ fn draw_transcript(edit frame: Frame, layout: Layout, visit: Visit, names: Names
   }
 }
 
+table glyph(mark: Mark) -> (Str, Style) {
+  :blank => ("·", faint)
+  :yes   => ("✓", ink.good)
+  :no    => ("✗", ink.bad)
+  :maybe => ("?", gold)
+}
+
+table caption(cell: Cell, mark: Mark) -> Str {
+  :route(_)  | :yes => "safe"
+  :route(_)  | :no  => "unsafe"
+  :answer(_) | :yes => "true"
+  :answer(_) | :no  => "a lie"
+  _          | _    => ""
+}
+
+fn box(notebook: Notebook, visit: Visit, cell: Cell) -> List<Run> {
+  mark = notebook.mark(cell)
+  (symbol, style) = glyph(mark)
+  (open, close) = if notebook.cursor(visit) == cell { ("[", "]") } else { (" ", " ") }
+  [run(open, gold), run(symbol, style), run(close, gold), run(caption(cell, mark), faint)]
+}
+
+// The notebook is the right margin, so each mark is level with the line that it's about.
+fn draw_notebook(edit frame: Frame, layout: Layout, visit: Visit, notebook: Notebook) {
+  for row in layout.scene..layout.prompt {
+    is_heading = row == layout.posted or row == layout.transcript
+    frame.put(layout.margin, row, if is_heading { "┼" } else { "│" }, faint)
+  }
+
+  column = layout.margin + 2
+  frame.put(column + 1, layout.scene + 4, "Notebook", strong)
+  for route in visit.fork.routes() {
+    frame.put_row(column, layout.scene + route, box(notebook, visit, :route(route)))
+  }
+
+  for seat, guide in visit.fork.guides() {
+    initial = " {guide.name.upper_ascii()} "
+    frame.put(column + 3 * seat, layout.posted, initial, ink.of_guide(guide))
+    for at, pattern in visit.fork.posted {
+      row = layout.posted + 1 + at
+      frame.put_row(column + 3 * seat, row, box(notebook, visit, :role(guide, pattern)))
+    }
+  }
+
+  for at in 0..visit.heard.size {
+    frame.put_row(column, layout.transcript + 1 + at, box(notebook, visit, :answer(at)))
+  }
+}
+
 fn prompt(visit: Visit, names: Names, draft: Draft) -> Text {
   match draft {
     :empty if visit.questions_left() == 0 => "The guides will say no more. Time to choose."
@@ -173,6 +224,7 @@ fn option(names: Names, choice: Choice) -> List<Run> {
 
 fn draw_prompt(edit frame: Frame, layout: Layout, visit: Visit, names: Names, draft: Draft) {
   draw_heading(edit frame, layout, layout.prompt, [])
+  frame.put(layout.margin, layout.prompt, "┴", faint)
   frame.put(layout.left + 1, layout.prompt + 1, prompt(visit, names, draft), strong)
 
   // Paths have a row of their own, since they and the patterns don't always fit on one.
@@ -187,5 +239,6 @@ fn draw_prompt(edit frame: Frame, layout: Layout, visit: Visit, names: Names, dr
   if draft != :empty { others += ink.key("Backspace", "undo") }
   frame.put_row(layout.left + 3, layout.prompt + 2, routes)
   frame.put_row(layout.left + 3, layout.prompt + if routes.is_empty() { 2 } else { 3 }, others)
-  frame.put(layout.left + 1, layout.prompt + 4, "q quit", faint)
+  keys = "Notebook: arrows move, Space marks, x crosses out   q quit"
+  frame.put(layout.left + 1, layout.prompt + 4, keys, faint)
 }

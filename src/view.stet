@@ -37,8 +37,15 @@ fn show_journey(edit app: App) {
 // Returns false for a key that's left to the rest of the view.
 fn handle_fork_key(edit app: App, event: Event) -> Bool {
   :key(key, :plain | :shift) = event else return false
+  visit = app.journey.case.visit
   match key {
     :char('q') => return false
+    :char(' ') => app.notebook.cycle(visit)
+    :char('x' | 'X') => app.notebook.cross_out(visit)
+    :up => app.notebook.move(visit, -1, 0)
+    :down => app.notebook.move(visit, 1, 0)
+    :left => app.notebook.move(visit, 0, -1)
+    :right => app.notebook.move(visit, 0, 1)
     :char(letter) => app.choose(letter.lower_ascii())
     :enter => app.confirm()
     :backspace => app.undo()

@@ -49,3 +49,35 @@ test "a window that's too small says so, and takes no moves" {
   expect press(edit app, "g1\r", (79, 24)).contains("at least 80 by 24")
   expect app.journey.phase == :questioning
 }
+
+const up = "\x1b[A"
+const down = "\x1b[B"
+const right = "\x1b[C"
+const left = "\x1b[D"
+
+// The notebook's marks beside the first line that has `text` in it.
+fn margin(screen: Str, text: Str) -> Text {
+  line = screen.lines().first_where(it => it.contains(text)) else panic("no line has {text}")
+  (line.cut_text("│").1 else "").trim()
+}
+
+test "Space cycles a mark, and x crosses out and back" {
+  for (keys, expected) in [(" ", "[✓]safe"), ("  ", "[✗]unsafe"), ("   ", "[?]"), ("    ", "[·]")] {
+    expect margin(screen_after(keys), "1 Reef") == expected
+  }
+
+  expect margin(screen_after(" x"), "1 Reef") == "[✗]unsafe"
+  expect screen_after("xx") == screen_after("")
+}
+
+test "the cursor reaches patterns and answers, and wraps around" {
+  screen = screen_after("a1\r{down}{down} {right}x{up}{up}{up}x")
+  expect margin(screen, "Never lies") == "✓  ✗"
+  expect margin(screen, "#1") == "[✗]a lie"
+  expect margin(screen_after("{up}{left}"), "Always lies") == "· [·]"
+}
+
+test "marking leaves a draft alone, and the next fork has a clean page" {
+  expect screen_after("ab {down}1").contains("would Bea say the Reef is safe?")
+  expect screen_after(" {up}xg2\r ") == screen_after("g2\r ")
+}
