@@ -47,3 +47,15 @@ pub fn transcript(world: World, questions: [Question]) -> List<Exchange> {
 
   spoken.map(line => Exchange { question: line.question, said: line.said })
 }
+
+// What a guide in this world would say after `heard`, and whether that would be true.
+pub fn next_answer(world: World, heard: [Exchange], question: Question) -> (Bool, Bool) {
+  var spoken = List<Spoken>()
+  for earlier in heard {
+    was_true = earlier.said == true_answer(world, spoken, earlier.question)
+    spoken.push(Spoken { question: earlier.question, said: earlier.said, was_true })
+  }
+
+  said = spoken_answer(world, spoken, question)
+  (said, said == true_answer(world, spoken, question))
+}
