@@ -1,12 +1,17 @@
 // The state of the interface, and what the player can do to it.
+import ./debrief
 import ./draft { Draft }
+import ./guides { Route }
 import ./journey { Journey }
 import ./notebook { Notebook }
+import ./page { Page }
 
 pub type App {
   pub readonly journey: Journey,
   pub readonly draft: Draft = :empty,
   pub notebook: Notebook = Notebook.new(),
+  // This takes a search to write, so it's kept and not worked out for each frame.
+  pub readonly debrief: Page = Page.new(),
 }
 
 pub fn App.new(seed: Int) -> App { App { journey: Journey.new(seed) } }
@@ -25,11 +30,22 @@ pub fn App.clear(edit self) { @draft = :empty }
 pub fn App.confirm(edit self) {
   match @draft {
     :ready(question) => @journey.ask(question) catch _ { panic("a draft can always be asked") }
-    :facing(route) => @journey.walk(route)
+    :facing(route) => @walk(route)
     :empty | :addressed(_) | :about(_, _) | :leaving => return
   }
 
   @draft = :empty
+}
+
+fn App.walk(edit self, route: Route) {
+  @journey.walk(route)
+  visit = @journey.case.visit
+  @debrief = if @journey.phase is :walked(_, :safe(cast)) {
+    crossing = @journey.crossings[Int(@journey.stage())]
+    debrief.right_turn(visit, @journey.names, route, cast, crossing)
+  } else {
+    debrief.wrong_turn(visit, @journey.names, route)
+  }
 }
 
 pub fn App.move_on(edit self) {

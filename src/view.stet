@@ -3,6 +3,7 @@ import extra/term_ui as ui
 import extra/tui { Event }
 import ./app { App }
 import ./board
+import ./ink
 
 // This runs again after every key, so the state changes only inside a handler.
 pub fn show(edit app: App) {
@@ -25,8 +26,9 @@ fn show_journey(edit app: App) {
       ui.on_event(event => handle_fork_key(edit app, event))
       ui.canvas((edit frame) => board.draw(edit frame, app))
     }
-    :walked(_, outcome) => {
-      ui.text(if outcome is :wrong { "A wrong turn." } else { "The path is safe." })
+    :walked(_, _) => {
+      // It's Space and not Enter, so that one Enter too many doesn't skip the explanation.
+      app.debrief.show("debrief", ink.key("Space", "go on"))
       if ui.is_pressed(:char(' ')) { app.move_on() }
     }
     :crossed => ui.text("You've crossed the island.")

@@ -81,3 +81,21 @@ test "marking leaves a draft alone, and the next fork has a clean page" {
   expect screen_after("ab {down}1").contains("would Bea say the Reef is safe?")
   expect screen_after(" {up}xg2\r ") == screen_after("g2\r ")
 }
+
+test "two secrets that give the same answers give the same screens, up to a wrong turn" {
+  var seen = Map<Text, Text>(), match_count = 0
+  for seed in 0..150 {
+    var app = App.new(seed)
+    board_text = press(edit app, "abh\r")
+    known = "{app.journey.names.guide(:a)} {app.journey.names.guide(:b)} {app.journey.case.visit}"
+    expect seen.get_or_insert(known, board_text) == board_text
+
+    debrief_text = press(edit app, "g1\r", (80, 40))
+    if app.journey.phase is :walked(_, :wrong) {
+      if seen.has("wrong {known}") { match_count += 1 }
+      expect seen.get_or_insert("wrong {known}", debrief_text) == debrief_text
+    }
+  }
+
+  expect match_count > 30
+}

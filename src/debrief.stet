@@ -1,0 +1,128 @@
+// What the traveler is told after walking a path.
+import ./explain { Objection }
+import ./fork { Fork, Visit }
+import ./guides { Pattern, Route }
+import ./ink { bad, faint, good, run, strong }
+import ./journey { Crossing }
+import ./page { Page }
+import ./places
+import ./words { Names }
+
+// This isn't given the secret, so it says the same in every world that fits the answers.
+pub fn wrong_turn(visit: Visit, names: Names, taken: Route) -> Page {
+  var page = Page.new()
+  page.add("A wrong turn: {names.route(taken)} was not the way.", bad)
+  page.add(places.place(names.stage).mishap + " You lose a lantern.")
+  page.begin(verdict(visit, names, taken), strong)
+  add_hindsight(edit page, visit, names)
+  add_record(edit page, visit, names)
+  add_finding(edit page, visit, names, taken)
+  for route in visit.fork.routes() {
+    if route != taken { add_finding(edit page, visit, names, route) }
+  }
+
+  page
+}
+
+pub fn right_turn(
+  visit: Visit,
+  names: Names,
+  taken: Route,
+  cast: [Pattern; 4],
+  crossing: Crossing,
+) -> Page {
+  var page = Page.new()
+  page.add("You take {names.route(taken)}, and it's safe.", good)
+  match crossing {
+    :reasoned => page.add("★ Your answers proved it, and that earns a star.", ink.gold)
+    :lucky => {
+      page.add("That was luck, so there's no star. {what_fitted(visit, names)}")
+      add_hindsight(edit page, visit, names)
+    }
+  }
+
+  page.begin("The guides call after you, and own up: {describe(cast, visit.fork, names)}.")
+  add_record(edit page, visit, names)
+  for route in visit.fork.routes() {
+    if route != taken { add_finding(edit page, visit, names, route) }
+  }
+
+  page
+}
+
+fn verdict(visit: Visit, names: Names, taken: Route) -> Text {
+  open = visit.fork.open_routes(visit.heard)
+  if open.has(taken) {
+    "The answers left the matter open, so you couldn't have known from them. {what_fitted(visit, names)}"
+  } else if open is [only] {
+    "The answers had settled it: only {names.route(only)} could be safe."
+  } else {
+    "The answers had ruled out {names.route(taken)}, but they left the matter open. {what_fitted(visit, names)}"
+  }
+}
+
+fn what_fitted(visit: Visit, names: Names) -> Text {
+  open = visit.fork.open_routes(visit.heard).map(route => names.route(route))
+  "For all you had heard, {words.series(open, "or")} could have been the safe one."
+}
+
+fn add_hindsight(edit page: Page, visit: Visit, names: Names) {
+  (count, question) = explain.last_sure_chance(visit) else return
+  wording = "“{names.question(question)}”"
+  page.begin(
+    if count == visit.heard.size {
+      "You still had enough questions to make sure, beginning with {wording}"
+    } else {
+      "After #{count + 1}, no questioning was sure to settle it in time. A sure way would have been to ask {wording} in its place."
+    }
+  )
+}
+
+fn add_record(edit page: Page, visit: Visit, names: Names) {
+  page.begin("What was posted, and what you heard", faint)
+  for pattern in visit.fork.posted {
+    page.add_runs("  ", [run(pattern.title.pad_end(9), strong), run(pattern.rule)])
+  }
+
+  if visit.heard.is_empty() { page.add_runs("  ", [run("You asked nothing.")]) }
+  for at, exchange in visit.heard {
+    question = run(names.question(exchange.question), ink.of_guide(exchange.question.to))
+    page.add_runs("  #{at + 1} ", [question, run(" {words.answer(exchange.said)}.", strong)])
+  }
+}
+
+fn add_finding(edit page: Page, visit: Visit, names: Names, route: Route) {
+  match explain.finding(visit, route) {
+    :could_be_safe(example) => {
+      page.begin("The answers fit {names.route(route)} being safe.", strong)
+      page.add_bullet("For example, suppose {describe(example.cast, visit.fork, names)}.")
+    }
+    :ruled_out(objections) => {
+      page.begin("The answers rule out {names.route(route)}. Suppose it were safe:", strong)
+      for objection in objections { page.add_bullet(argue(objection, visit, names)) }
+    }
+  }
+}
+
+fn describe(cast: [Pattern; 4], fork: Fork, names: Names) -> Text {
+  roles = fork.guides().map(guide => "{names.guide(guide)} is {words.role(cast[Int(guide)])}")
+  words.series(roles, "and")
+}
+
+fn argue(objection: Objection, visit: Visit, names: Names) -> Text {
+  suppositions = objection.supposing.map(it => {
+    roles = it.patterns.map(pattern => words.role(pattern))
+    "{names.guide(it.guide)} were {words.series(roles, "or")}"
+  })
+
+  condition: Text = if suppositions.is_empty() {
+    "Whoever follows which pattern"
+  } else {
+    "If {suppositions.join(", and ")}"
+  }
+
+  exchange = visit.heard[objection.at]
+  act = if objection.would_lie { "lied" } else { "told the truth" }
+  outcome = "would have {act} at #{objection.at + 1} and said {words.answer(not exchange.said)}"
+  "{condition}, {names.guide(exchange.question.to)} {outcome}."
+}
