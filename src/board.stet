@@ -6,6 +6,7 @@ import ./draft { Choice, Draft }
 import ./fork { Visit }
 import ./guides { Guide }
 import ./ink { faint, gold, plain, run, strong }
+import ./island
 import ./notebook { Cell, Mark, Notebook }
 import ./places
 import ./words { Names }
@@ -26,6 +27,7 @@ data Layout {
   left: Int,
   margin: Int,
   right: Int,
+  horizon: Int,  // The first row below the island.
   scene: Int,
   posted: Int,
   transcript: Int,
@@ -42,13 +44,23 @@ fn lay_out(frame: Frame, visit: Visit) -> Layout {
   posted = transcript - gap - 1 - visit.fork.posted.size
   scene = posted - gap - 5
   right = left + width
-  Layout { left, margin: right - margin_width, right, scene, posted, transcript, prompt }
+  Layout {
+    left,
+    margin: right - margin_width,
+    right,
+    horizon: scene - gap,
+    scene,
+    posted,
+    transcript,
+    prompt,
+  }
 }
 
 pub fn draw(edit frame: Frame, app: App) {
   visit = app.journey.case.visit
   names = app.journey.names
   layout = lay_out(frame, visit)
+  island.draw(edit frame, app.journey, layout.left, layout.right - layout.left, layout.horizon)
   draw_guides(edit frame, layout, visit, names, app.draft)
   frame.put_row(layout.left + 1, layout.scene + 4, speech(visit, names, app.draft))
   draw_signpost(edit frame, layout, visit, names, app.draft)

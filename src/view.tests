@@ -99,3 +99,11 @@ test "two secrets that give the same answers give the same screens, up to a wron
 
   expect match_count > 30
 }
+
+test "the trail shows how each fork was passed, and the title what's left" {
+  expect screen_after("").contains("@┄┄┄┄┄┄┄○")
+  expect screen_after("g2\r ").contains("●───────@┄")
+  expect screen_after("ab1\rg2\r ").contains("★───────@┄")
+  expect screen_after("ab1\rg2\r ").contains("The Singing Dunes  fork 2 of 9")
+  expect screen_after("g1\r ").contains("Stars 0   Lanterns ●●○")
+}
