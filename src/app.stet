@@ -9,6 +9,8 @@ import ./page { Page }
 pub type App {
   pub readonly journey: Journey,
   pub readonly draft: Draft = :empty,
+  // A message that replaces the prompt until the next key.
+  pub notice: Text? = none,
   pub notebook: Notebook = Notebook.new(),
   // This takes a search to write, so it's kept and not worked out for each frame.
   pub readonly debrief: Page = Page.new(),
@@ -26,6 +28,15 @@ pub fn App.choose(edit self, key: Char) {
 pub fn App.undo(edit self) { @draft = @draft.undone() }
 
 pub fn App.clear(edit self) { @draft = :empty }
+
+// Puts the next step of a sure plan in the draft, for the player to take or leave.
+pub fn App.nudge(edit self) {
+  match @journey.nudge() {
+    some(:ask(question, _, _)) => @draft = :ready(question)
+    some(:go(route)) => @draft = :facing(route)
+    none => @notice = "From here, no questioning is sure to settle it. You may have to guess."
+  }
+}
 
 pub fn App.confirm(edit self) {
   match @draft {

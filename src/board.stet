@@ -67,7 +67,7 @@ pub fn draw(edit frame: Frame, app: App) {
   draw_posted(edit frame, layout, visit)
   draw_transcript(edit frame, layout, visit, names)
   draw_notebook(edit frame, layout, visit, app.notebook)
-  draw_prompt(edit frame, layout, visit, names, app.draft)
+  draw_prompt(edit frame, layout, app)
 }
 
 fn draw_heading(edit frame: Frame, layout: Layout, row: Int, title: [Run]) {
@@ -234,10 +234,13 @@ fn option(names: Names, choice: Choice) -> List<Run> {
   ink.key("{choice.key()}", meaning)
 }
 
-fn draw_prompt(edit frame: Frame, layout: Layout, visit: Visit, names: Names, draft: Draft) {
+fn draw_prompt(edit frame: Frame, layout: Layout, app: App) {
+  visit = app.journey.case.visit
+  names = app.journey.names
+  draft = app.draft
   draw_heading(edit frame, layout, layout.prompt, [])
   frame.put(layout.margin, layout.prompt, "┴", faint)
-  frame.put(layout.left + 1, layout.prompt + 1, prompt(visit, names, draft), strong)
+  frame.put(layout.left + 1, layout.prompt + 1, app.notice else prompt(visit, names, draft), strong)
 
   // Paths have a row of their own, since they and the patterns don't always fit on one.
   var routes = List<Run>(), others = List<Run>()
@@ -251,6 +254,6 @@ fn draw_prompt(edit frame: Frame, layout: Layout, visit: Visit, names: Names, dr
   if draft != :empty { others += ink.key("Backspace", "undo") }
   frame.put_row(layout.left + 3, layout.prompt + 2, routes)
   frame.put_row(layout.left + 3, layout.prompt + if routes.is_empty() { 2 } else { 3 }, others)
-  keys = "Notebook: arrows move, Space marks, x crosses out   q quit"
+  keys = "Notebook: arrows move, Space marks, x crosses out   n nudge (no star)   q quit"
   frame.put(layout.left + 1, layout.prompt + 4, keys, faint)
 }

@@ -35,6 +35,7 @@ pub fn right_turn(
   page.add("You take {names.route(taken)}, and it's safe.", good)
   match crossing {
     :reasoned => page.add("★ Your answers proved it, and that earns a star.", ink.gold)
+    :nudged => page.add("Your answers proved it. You had a nudge, so there's no star.")
     :lucky => {
       page.add("That was luck, so there's no star. {what_fitted(visit, names)}")
       add_hindsight(edit page, visit, names)

@@ -98,6 +98,7 @@ fn draw_hills(edit frame: Frame, journey: Journey, span: Span, base: Int, rows: 
 
 table milestone(crossing: Crossing) -> (Str, Style) {
   :reasoned => ("★", gold)
+  :nudged   => ("☆", ink.plain)
   :lucky    => ("●", ink.plain)
 }
 

@@ -4,12 +4,13 @@ import ./case { Case, Outcome }
 import ./climb { Stage }
 import ./guides { Question, Route }
 import ./people { Party }
+import ./solver { Plan }
 import ./words { Names }
 
 pub const max_lanterns = 3
 
 // How a fork was passed. Only `reasoned` earns a star.
-pub type Crossing = reasoned | lucky
+pub type Crossing = reasoned | nudged | lucky
 
 pub type Phase = questioning | walked(Route, Outcome) | crossed | stranded
 
@@ -19,6 +20,7 @@ pub type Journey {
   pub readonly phase: Phase = :questioning,
   pub readonly lanterns: Size = max_lanterns,
   pub readonly crossings: List<Crossing> = [],
+  was_nudged: Bool = false,
   rng: Rng,
 }
 
@@ -39,6 +41,14 @@ pub fn Journey.ask(edit self, question: Question) {
   @case.ask(question)
 }
 
+// Returns a sure way on from here, at the price of this fork's star. If there's none, it's free.
+pub fn Journey.nudge(edit self) -> Plan? {
+  visit = @case.visit
+  plan = try solver.best_plan(visit.fork, visit.heard, visit.questions_left())
+  @was_nudged = true
+  plan
+}
+
 pub fn Journey.walk(edit self, route: Route) {
   require @phase is :questioning
 
@@ -48,7 +58,7 @@ pub fn Journey.walk(edit self, route: Route) {
     @lanterns -= 1
   } else {
     is_certain = @case.visit.fork.open_routes(@case.visit.heard) == [route]
-    @crossings.push(if is_certain { :reasoned } else { :lucky })
+    @crossings.push(if not is_certain { :lucky } else if @was_nudged { :nudged } else { :reasoned })
   }
 }
 
@@ -71,5 +81,6 @@ pub fn Journey.move_on(edit self) {
 fn Journey.arrive(edit self, stage: Stage) {
   @names = Names { stage, party: Party.gather(edit @rng) }
   @case = stage.generate(edit @rng)
+  @was_nudged = false
   @phase = :questioning
 }

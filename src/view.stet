@@ -39,9 +39,11 @@ fn show_journey(edit app: App) {
 // Returns false for a key that's left to the rest of the view.
 fn handle_fork_key(edit app: App, event: Event) -> Bool {
   :key(key, :plain | :shift) = event else return false
+  app.notice = none
   visit = app.journey.case.visit
   match key {
     :char('q') => return false
+    :char('n' | 'N') => app.nudge()
     :char(' ') => app.notebook.cycle(visit)
     :char('x' | 'X') => app.notebook.cross_out(visit)
     :up => app.notebook.move(visit, -1, 0)

@@ -107,3 +107,18 @@ test "the trail shows how each fork was passed, and the title what's left" {
   expect screen_after("ab1\rg2\r ").contains("The Singing Dunes  fork 2 of 9")
   expect screen_after("g1\r ").contains("Stars 0   Lanterns ●●○")
 }
+
+test "following the nudges passes a fork with no star, and the next star can still be earned" {
+  var app = App.new(1)
+  expect press(edit app, "n").contains("“Bea, would Aria say the Reef is safe?”")
+  expect press(edit app, "\rn").contains("Take the Cove?")
+  expect press(edit app, "\r").contains("You had a nudge")
+  expect press(edit app, " ").contains("☆───────@")
+  expect press(edit app, "a1\rb2\rg3\r").contains("earns a star")
+}
+
+test "a nudge admits it when there's no sure way left" {
+  spent = "a1\ra1\ra1\r"
+  expect screen_after("{spent}n").contains("You may have to guess")
+  expect screen_after("{spent}ng") == screen_after("{spent}g")
+}
