@@ -6,7 +6,13 @@ import ./journey { Journey }
 import ./notebook { Notebook }
 import ./page { Page }
 
+// A seed that's picked at random is short enough to pass on to a friend.
+pub fn random_seed() -> Int { Random.below(1_000_000) }
+
 pub type App {
+  pub readonly seed: Int,
+  pub is_reading_help: Bool = false,
+  pub is_confirming_quit: Bool = false,
   pub readonly journey: Journey,
   pub readonly draft: Draft = :empty,
   // A message that replaces the prompt until the next key.
@@ -16,7 +22,7 @@ pub type App {
   pub readonly debrief: Page = Page.new(),
 }
 
-pub fn App.new(seed: Int) -> App { App { journey: Journey.new(seed) } }
+pub fn App.new(seed: Int) -> App { App { seed, journey: Journey.new(seed) } }
 
 // A key that isn't on offer does nothing.
 pub fn App.choose(edit self, key: Char) {

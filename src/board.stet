@@ -254,6 +254,6 @@ fn draw_prompt(edit frame: Frame, layout: Layout, app: App) {
   if draft != :empty { others += ink.key("Backspace", "undo") }
   frame.put_row(layout.left + 3, layout.prompt + 2, routes)
   frame.put_row(layout.left + 3, layout.prompt + if routes.is_empty() { 2 } else { 3 }, others)
-  keys = "Notebook: arrows move, Space marks, x crosses out   n nudge (no star)   q quit"
+  keys = "Notebook: arrows, Space marks, x crosses   n nudge (no star)   ? help   q quit"
   frame.put(layout.left + 1, layout.prompt + 4, keys, faint)
 }

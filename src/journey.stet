@@ -35,6 +35,15 @@ pub fn Journey.stage(self) -> Stage { @names.stage }
 
 pub fn Journey.stars(self) -> Int { @crossings.count(crossing => crossing == :reasoned) }
 
+// Whether quitting now would lose anything.
+pub fn Journey.is_under_way(self) -> Bool {
+  match @phase {
+    :questioning => @stage() != :landing or not @case.visit.heard.is_empty()
+    :walked(_, _) => true
+    :crossed | :stranded => false
+  }
+}
+
 pub fn Journey.ask(edit self, question: Question) {
   require @phase is :questioning
 

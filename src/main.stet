@@ -6,7 +6,7 @@ import io
 import screen_io { ScreenIo }
 import terminal
 import extra/term_ui as ui
-import ./app { App }
+import ./app { App, random_seed }
 import ./view
 
 // Cross an island by questioning guides who lie in hidden patterns.
@@ -18,9 +18,6 @@ Options is cli.Cli
 
 // How long the program has to finish after a signal such as SIGTERM.
 const time_to_stop = 5s
-
-// A seed that's picked at random is short enough to pass on to a friend.
-const random_seeds = 1_000_000
 
 // Takes over the terminal, runs the view until it ends, and then puts the terminal back.
 fn run_on_screen(edit app: App) -> ui.Ending {
@@ -39,7 +36,8 @@ fn run_on_screen(edit app: App) -> ui.Ending {
 
 fn main() -> u8 {
   options = cli.read<Options>("island") catch e { return cli.report(e) }
-  var app = App.new(options.seed else Random.below(random_seeds))
+  var app = App.new(options.seed else random_seed())
+  app.is_reading_help = true
   ending = run_on_screen(edit app) catch e {
     return io.report(1, "island: can't use the terminal: {e}")
   }

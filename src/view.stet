@@ -1,9 +1,10 @@
 // Which screen is shown, and what each key does.
 import extra/term_ui as ui
 import extra/tui { Event }
-import ./app { App }
+import ./app { App, random_seed }
 import ./board
 import ./ink
+import ./story
 
 // This runs again after every key, so the state changes only inside a handler.
 pub fn show(edit app: App) {
@@ -12,12 +13,31 @@ pub fn show(edit app: App) {
       ui.text(
         "Make the window at least {board.min_columns} by {board.min_rows}, or press q to quit."
       )
+    } else if app.is_reading_help {
+      story.help().show("help", ink.key("Space", "play"))
+      if ui.is_pressed(:char(' ')) or ui.is_pressed(:enter) or ui.is_pressed(:escape) {
+        app.is_reading_help = false
+      }
     } else {
       show_journey(edit app)
     }
   })
 
-  if ui.is_pressed(:char('q')) { ui.quit() }
+  if ui.is_pressed(:char('?')) { app.is_reading_help = not app.is_reading_help }
+  if ui.is_pressed(:char('q')) {
+    if app.journey.is_under_way() { app.is_confirming_quit = true } else { ui.quit() }
+  }
+
+  if app.is_confirming_quit { confirm_quit(edit app) }
+}
+
+fn confirm_quit(edit app: App) {
+  ui.dialog("quit", "Leave the island?", () => {
+    ui.text("This journey won't be saved.")
+    if ui.is_pressed(:char('q'), help: "quit") { ui.quit() }
+    if ui.is_pressed(:escape, help: "stay") { app.is_confirming_quit = false }
+    ui.key_help()
+  })
 }
 
 fn show_journey(edit app: App) {
@@ -31,8 +51,10 @@ fn show_journey(edit app: App) {
       app.debrief.show("debrief", ink.key("Space", "go on"))
       if ui.is_pressed(:char(' ')) { app.move_on() }
     }
-    :crossed => ui.text("You've crossed the island.")
-    :stranded => ui.text("Your last lantern is out.")
+    :crossed | :stranded => {
+      story.ending(app.journey, app.seed).show("ending", ink.key("Enter", "another island"))
+      if ui.is_pressed(:enter) { app = App.new(random_seed()) }
+    }
   }
 }
 
@@ -42,7 +64,7 @@ fn handle_fork_key(edit app: App, event: Event) -> Bool {
   app.notice = none
   visit = app.journey.case.visit
   match key {
-    :char('q') => return false
+    :char('q' | '?') => return false
     :char('n' | 'N') => app.nudge()
     :char(' ') => app.notebook.cycle(visit)
     :char('x' | 'X') => app.notebook.cross_out(visit)

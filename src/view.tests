@@ -122,3 +122,60 @@ test "a nudge admits it when there's no sure way left" {
   expect screen_after("{spent}n").contains("You may have to guess")
   expect screen_after("{spent}ng") == screen_after("{spent}g")
 }
+
+test "the help fits on the smallest screen, and leaves the fork as it was" {
+  help = screen_after("ab?")
+  expect help.contains("ISLAND OF LYING GUIDES") and help.contains("Show this page.")
+  expect screen_after("ab?1x ") == screen_after("ab")
+}
+
+test "q asks first if there's a journey to lose" {
+  for (keys, has_quit) in [("q", true), ("a1\rq", false), ("a1\rqq", true)] {
+    var app = App.new(1), session = ui.Session.new((80, 24))
+    session.send_keys(keys)
+    _ = session.render((edit provider) => with ui.View = edit provider { show(edit app) })
+    expect session.has_quit() == has_quit
+  }
+
+  expect screen_after("a1\rqg1\r\x1b[27u") == screen_after("a1\r")
+}
+
+test "guessing ends in the dark, and Enter starts another island" {
+  var app = App.new(1)
+  while app.journey.phase != :stranded { _ = press(edit app, "g1\r ") }
+  ending = press(edit app, "")
+  expect ending.contains("Your last lantern goes out") and ending.contains("--seed 1.")
+  expect press(edit app, "\r").contains("fork 1 of 9") and app.journey.lanterns == 3
+}
+
+test "no keys can make the game panic, at any size" (
+  seed: u8,
+  presses: List<u8>,
+  columns: u8,
+  rows: u8,
+) {
+  keys = [
+    "a",
+    "b",
+    "c",
+    "1",
+    "2",
+    "3",
+    "h",
+    "l",
+    "g",
+    "n",
+    "x",
+    "?",
+    " ",
+    "\r",
+    "n\r",
+    "\x7f",
+    up,
+    left,
+  ]
+  var app = App.new(seed)
+  for index in presses.first_items(60) { _ = press(edit app, keys[index % keys.size]) }
+  _ = press(edit app, "", (columns, rows))
+  expect app.journey.crossings.size >= Int(app.journey.stage())
+}
