@@ -36,3 +36,11 @@ test "it says so if there's no terminal" {
   Terminal.attached = false
   expect main() == 1 and Log.lines.any(line => line.contains("can't use the terminal"))
 }
+
+test "--seed chooses the island" {
+  run_as_written()
+  Env.arguments = ["--seed", "1"]
+  Stdin.after(1s, " b")
+  Stdin.after(2s, "q")
+  expect main() == 0 and Stdout.out.contains("Aria") and Stdout.out.contains("beekeeper")
+}
