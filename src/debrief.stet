@@ -117,7 +117,7 @@ fn argue(objection: Objection, visit: Visit, names: Names) -> Text {
   })
 
   condition: Text = if suppositions.is_empty() {
-    "Whoever follows which pattern"
+    "No matter who follows which pattern"
   } else {
     "If {suppositions.join(", and ")}"
   }
