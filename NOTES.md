@@ -16,3 +16,18 @@
 5. After a wrong turn, the explanation uses only what was posted and what I heard. It never says
    that I could have known when I couldn't, and it admits it when the answers left the matter open.
 6. Until I commit to a path, nothing on the screen gives the secret away except the answers.
+
+## Other rules
+- Guides don't answer questions about themselves.
+- Patterns start afresh at each fork. An answer that a guide only imagines, for "Would B say…",
+  isn't one of B's answers, and doesn't count as the answer just before.
+- A guide's personality is drawn apart from their pattern, and only changes the wording.
+- From the fifth fork on, one more pattern may be posted than there are guides. The screen says so.
+- The allowance is the fewest questions that are sure to be enough, plus the stage's spare ones.
+  That fewest number never falls from one fork to the next.
+- A wrong turn leads to a new case at the same stage, and the third ends the journey. Who followed
+  which pattern is revealed only after a right turn.
+- A lucky guess passes the fork, with no star. A nudge that has no sure way to offer costs nothing.
+- The notebook has no effect on the game, and is cleared for each case.
+- Nothing is saved, so quitting in the middle of a journey asks first.
+- In a window that's too small, the game asks for a larger one, and takes no moves.
