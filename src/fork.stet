@@ -77,6 +77,8 @@ pub fn Fork.worlds(self) -> List<World> {
   with_b = @recast(with_a, :b)
   with_c = @recast(with_b, :c)
   with_d = @recast(with_c, :d)
+
+  // Any allowed world is reached by filling its seats one at a time.
   prove every world: World {
     if @allows(world) { with_d.has(world) }
   } by {
@@ -88,7 +90,7 @@ pub fn Fork.worlds(self) -> List<World> {
       two = one.with_pattern(:b, world.cast[1])
       prove with_b.has(two)
       three = two.with_pattern(:c, world.cast[2])
-      prove with_c.has(three)
+      prove with_c.has(three)  // The prover can skip this, but a reader would miss it.
       four = three.with_pattern(:d, world.cast[3])
       prove with_d.has(four)
       prove four == world
