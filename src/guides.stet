@@ -1,4 +1,5 @@
 // How guides answer: the patterns, the questions, and what a guide remembers of the talk so far.
+part wording
 
 // A seat at a fork. A fork with fewer than four guides fills the first seats.
 pub type Guide = a | b | c | d
@@ -6,7 +7,8 @@ pub type Guide = a | b | c | d
 // One of the paths that leave a fork, counted from the top of the signpost.
 pub type Route = Int where 0 <= it < 4
 
-// `rule` is the wording that's posted for the player, so `Pattern.lies` has to match it exactly.
+// `rule` is the wording that's posted for the player. wording.stet says what those words mean, and
+// proves that `Pattern.lies` matches them, so a new or reworded rule needs its reading there.
 // The patterns are in the order that the traveler meets them.
 pub table Pattern | key: Char | title: Str | rule: Str {
   honest          | 'h'       | "Honest"   | "Never lies."
