@@ -1,15 +1,11 @@
 // A fork in play. This is the only module that holds the secret.
 import ./fork { Fork, Visit }
-import ./guides { Exchange, Memory, Pattern, Question, Route, World }
+import ./guides { Exchange, Pattern, Question, Route, World }
 import ./solver { Plan }
 
 // Some plan reaches the safe path within the allowance, whichever world is the real one.
 spec fn is_fair(fork: Fork, allowance: Size) -> Bool {
-  any plan: Plan {
-    every world: World {
-      if fork.allows(world) { plan.succeeds_in(fork, world, Memory {}, allowance) }
-    }
-  }
+  any plan: Plan { plan.is_sure(fork, [], allowance) }
 }
 
 pub type Case { pub readonly visit: Visit, secret: World }
@@ -29,6 +25,7 @@ pub type Outcome = safe(cast: [Pattern; 4]) | wrong
 
 // Returns none unless `plan` shows that the case is fair, and the fork allows `secret`.
 pub fn Case.checked(fork: Fork, allowance: Size, plan: Plan, secret: World) -> Case? {
+  claim (result is not none) == (fork.allows(secret) and plan.is_sure(fork, [], allowance))
   claim if result is some(case) {
     case.visit == Visit { fork, allowance, heard: [] } and case.secret == secret
   }
@@ -60,4 +57,28 @@ pub fn Case.walk(self, route: Route) -> Outcome {
   claim if @visit.fork.open_routes(@visit.heard) == [route] { result is :safe(_) }
 
   if route == @secret.safe { :safe(@secret.cast) } else { :wrong }
+}
+
+// Plays a sure plan as the traveler would, and returns the path that it ends at. The game never
+// calls this. It's here to prove that a fair case can be won through `ask`, with no luck.
+pub fn Case.follow(edit self, plan: Plan) -> Route {
+  proved require plan.is_sure(@visit.fork, @visit.heard, @visit.questions_left())
+  claim @secret == old @secret
+  claim succeeds and result == @secret.safe and @visit.fork.open_routes(@visit.heard) == [result]
+
+  match plan {
+    :go(route) => {
+      // The real world fits the answers, and the plan is right in every world that does.
+      prove route == @secret.safe
+      prove every open in @visit.fork.open_routes(@visit.heard) { open == route }
+      route
+    }
+    :ask(question, if_yes, if_no) => {
+      @ask(question)
+      said = @visit.heard[@visit.heard.size - 1].said
+      next = if said { if_yes } else { if_no }
+      prove next.is_sure(@visit.fork, @visit.heard, @visit.questions_left())
+      @follow(next)
+    }
+  }
 }

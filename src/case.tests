@@ -29,3 +29,8 @@ test "only the safe path reveals the guides" {
   expect classic_case(1).walk(1) == :safe(secret.cast)
   expect classic_case(1).walk(0) == :wrong
 }
+
+test "following a sure plan leaves one path open" {
+  var case = classic_case(1)
+  expect case.follow(sound) == 1 and classic.open_routes(case.visit.heard) == [1]
+}

@@ -117,6 +117,9 @@ pub fn Fork.open_routes(self, heard: [Exchange]) -> List<Route> {
     any world: World { @allows(world) and world.fits(heard) and world.safe == route }
   }
 
+  // No path is listed twice, so a list of two or more means that the matter is open.
+  claim every at in 1..result.size { result[at - 1] < result[at] }
+
   worlds = @worlds_fitting(heard)
   @routes().filter(route => worlds.any(world => world.safe == route))
 }

@@ -33,14 +33,20 @@ pub fn Plan.succeeds_in(self, fork: Fork, world: World, memory: Memory, allowanc
   }
 }
 
+// The plan succeeds from here in every world that the traveler can't rule out. `Case.follow` proves
+// what that means in play.
+pub spec fn Plan.is_sure(self, fork: Fork, heard: [Exchange], questions_left: Size) -> Bool {
+  every world: World {
+    if fork.allows(world) and world.fits(heard) {
+      @succeeds_in(fork, world, world.recall(heard), questions_left)
+    }
+  }
+}
+
 // Plays the plan in every world. This is the guarantee of fairness, so it shares nothing with the
 // search below.
 pub fn Plan.never_fails(self, fork: Fork, allowance: Size) -> Bool {
-  claim if result {
-    every world: World {
-      if fork.allows(world) { @succeeds_in(fork, world, Memory {}, allowance) }
-    }
-  }
+  claim result == @is_sure(fork, [], allowance)
 
   fork.worlds().all(world => @succeeds_in(fork, world, Memory {}, allowance))
 }
