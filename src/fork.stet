@@ -30,6 +30,8 @@ pub fn Fork.can_ask(self, question: Question) -> Bool {
 
 // Every question that can be asked here, plainest first.
 pub fn Fork.questions(self) -> List<Question> {
+  claim every question in result { @can_ask(question) }
+
   var topics: List<Topic> = @routes().map(route => Topic.is_safe(route))
   for other in @guides() {
     for pattern in @posted { topics.push(:follows(other, pattern)) }

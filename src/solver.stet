@@ -1,5 +1,7 @@
 // Finds the shortest line of questioning that's sure to single out the safe path. It works from
 // what the traveler knows, and never sees the real world.
+part proofs/solver
+
 import ./fork { Fork }
 import ./guides { Exchange, Memory, Question, Route, World }
 
@@ -54,18 +56,40 @@ pub fn Plan.never_fails(self, fork: Fork, allowance: Size) -> Bool {
 // A world that hasn't been ruled out, and what its guides remember.
 data Suspect { world: World, memory: Memory }
 
+spec fn Plan.wins(self, fork: Fork, suspects: [Suspect], allowance: Size) -> Bool {
+  every suspect in suspects { @succeeds_in(fork, suspect.world, suspect.memory, allowance) }
+}
+
 // Returns a plan with the fewest questions from here, or none if that's more than `limit`.
 pub fn best_plan(fork: Fork, heard: [Exchange], limit: Size) -> Plan? {
+  claim if result is some(plan) { plan.is_sure(fork, heard, limit) }
+
   suspects = fork.worlds_fitting(heard).map(world => Suspect { world, memory: world.recall(heard) })
   questions = fork.questions()
   for depth in 0..=limit {
-    if search(suspects, questions, depth) is some(plan) { return plan }
+    plan = search(fork, suspects, questions, depth) else continue
+    prove every suspect in suspects {
+      plan.succeeds_in(fork, suspect.world, suspect.memory, limit)
+    } by {
+      spare_questions_do_no_harm(plan, fork, suspect.world, suspect.memory, depth, limit)
+    }
+
+    return plan
   }
 
   none
 }
 
 fn after_answer(suspects: [Suspect], question: Question, said: Bool) -> List<Suspect> {
+  claim every suspect in suspects {
+    if suspect.world.reply(suspect.memory, question) == said {
+      result.has(Suspect {
+        world: suspect.world,
+        memory: suspect.world.remember(suspect.memory, Exchange { question, said }),
+      })
+    }
+  }
+
   var left = List<Suspect>()
   for suspect in suspects {
     Suspect { world, memory } = suspect
@@ -90,7 +114,10 @@ fn leaves_more_than(limit: Int, suspects: [Suspect], question: Question) -> Bool
   false
 }
 
-fn search(suspects: [Suspect], questions: [Question], depth: Size) -> Plan? {
+fn search(fork: Fork, suspects: [Suspect], questions: [Question], depth: Size) -> Plan? {
+  proved require every question in questions { fork.can_ask(question) }
+  claim if result is some(plan) { plan.wins(fork, suspects, depth) }
+
   // No suspects means that this answer can't be given, so the step is never reached.
   some_route = suspects.first()?.world.safe else 0
   if suspects.all(suspect => suspect.world.safe == some_route) { return :go(some_route) }
@@ -105,8 +132,8 @@ fn search(suspects: [Suspect], questions: [Question], depth: Size) -> Plan? {
 
     // The larger side is likelier to fail, and then the other needn't be searched.
     is_yes_first = yes.size >= no.size
-    first = search(if is_yes_first { yes } else { no }, questions, depth - 1) else continue
-    second = search(if is_yes_first { no } else { yes }, questions, depth - 1) else continue
+    first = search(fork, if is_yes_first { yes } else { no }, questions, depth - 1) else continue
+    second = search(fork, if is_yes_first { no } else { yes }, questions, depth - 1) else continue
     return if is_yes_first { :ask(question, first, second) } else { :ask(question, second, first) }
   }
 
