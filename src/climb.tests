@@ -23,6 +23,7 @@ test "every fork of every stage is won by reasoning, with every secret" {
   for fork in stage.candidates() {
     plan = stage.plan_at_par(fork) else continue
     fork_count += 1
+    expect solver.best_plan(fork, [], stage.par - 1) is none
     for secret in fork.worlds() {
       var case = Case.checked(fork, stage.allowance(), plan, secret) else panic("it's unfair")
       expect play(edit case, plan)

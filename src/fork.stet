@@ -9,9 +9,15 @@ pub data Fork { guide_count: Count, route_count: Count, posted: List<Pattern> }
 
 pub fn Fork.has_guide(self, guide: Guide) -> Bool { Int(guide) < @guide_count }
 
-pub fn Fork.guides(self) -> List<Guide> { Guide.all.filter(guide => @has_guide(guide)) }
+pub fn Fork.guides(self) -> List<Guide> {
+  claim every guide: Guide { result.has(guide) == @has_guide(guide) }
+
+  Guide.all.filter(guide => @has_guide(guide))
+}
 
 pub fn Fork.routes(self) -> List<Route> {
+  claim every route: Route { result.has(route) == (route < @route_count) }
+
   all: List<Route> = [0, 1, 2, 3]
   all.filter(route => route < @route_count)
 }
@@ -30,18 +36,53 @@ pub fn Fork.can_ask(self, question: Question) -> Bool {
 
 // Every question that can be asked here, plainest first.
 pub fn Fork.questions(self) -> List<Question> {
-  claim every question in result { @can_ask(question) }
+  claim every question: Question { result.has(question) == @can_ask(question) }
 
-  var topics: List<Topic> = @routes().map(route => Topic.is_safe(route))
-  for other in @guides() {
-    for pattern in @posted { topics.push(:follows(other, pattern)) }
+  topics = @topics()
+  all = topics.flat_map(topic => @guides().map(to => Question { to, topic }))
+  prove every topic in topics {
+    every to in @guides() { all.has(Question { to, topic }) }
   }
 
-  for other in @guides() {
-    for route in @routes() { topics.push(:would_call_safe(other, route)) }
+  prove every question: Question {
+    if @can_ask(question) { all.has(question) }
+  } by {
+    prove @guides().has(question.to) and topics.has(question.topic)
   }
 
-  topics.flat_map(topic => @guides().map(to => Question { to, topic })).filter(it => @can_ask(it))
+  all.filter(question => @can_ask(question))
+}
+
+fn Fork.topics(self) -> List<Topic> {
+  claim every question: Question {
+    if @can_ask(question) { result.has(question.topic) }
+  }
+
+  plain = @routes().map(route => Topic.is_safe(route))
+  roles = @guides().flat_map(other => @posted.map(it => Topic.follows(other, it)))
+  roundabout = @guides().flat_map(other => @routes().map(it => Topic.would_call_safe(other, it)))
+  prove every route in @routes() { plain.has(:is_safe(route)) }
+  prove every other in @guides() {
+    every pattern in @posted { roles.has(:follows(other, pattern)) }
+  }
+
+  prove every other in @guides() {
+    every route in @routes() { roundabout.has(:would_call_safe(other, route)) }
+  }
+
+  prove every question: Question {
+    if @can_ask(question) {
+      plain.has(question.topic) or roles.has(question.topic) or roundabout.has(question.topic)
+    }
+  } by {
+    match question.topic {
+      :is_safe(route) => { prove @routes().has(route) }
+      :follows(other, _) => { prove @guides().has(other) }
+      :would_call_safe(other, route) => { prove @guides().has(other) and @routes().has(route) }
+    }
+  }
+
+  plain + roles + roundabout
 }
 
 // An empty seat is never asked or asked about. It counts as Honest, so that no world comes up

@@ -56,17 +56,18 @@ pub fn Plan.never_fails(self, fork: Fork, allowance: Size) -> Bool {
 // A world that hasn't been ruled out, and what its guides remember.
 data Suspect { world: World, memory: Memory }
 
-spec fn Plan.wins(self, fork: Fork, suspects: [Suspect], allowance: Size) -> Bool {
-  every suspect in suspects { @succeeds_in(fork, suspect.world, suspect.memory, allowance) }
-}
-
 // Returns a plan with the fewest questions from here, or none if that's more than `limit`.
 pub fn best_plan(fork: Fork, heard: [Exchange], limit: Size) -> Plan? {
   claim if result is some(plan) { plan.is_sure(fork, heard, limit) }
+  claim if result is none {
+    every plan: Plan { not plan.is_sure(fork, heard, limit) }
+  }
 
   suspects = fork.worlds_fitting(heard).map(world => Suspect { world, memory: world.recall(heard) })
   questions = fork.questions()
-  for depth in 0..=limit {
+  for depth in 0..limit + 1 {
+    invariant depth == 0 or is_hopeless(fork, suspects, depth - 1)
+
     plan = search(fork, suspects, questions, depth) else continue
     prove every suspect in suspects {
       plan.succeeds_in(fork, suspect.world, suspect.memory, limit)
@@ -81,14 +82,7 @@ pub fn best_plan(fork: Fork, heard: [Exchange], limit: Size) -> Plan? {
 }
 
 fn after_answer(suspects: [Suspect], question: Question, said: Bool) -> List<Suspect> {
-  claim every suspect in suspects {
-    if suspect.world.reply(suspect.memory, question) == said {
-      result.has(Suspect {
-        world: suspect.world,
-        memory: suspect.world.remember(suspect.memory, Exchange { question, said }),
-      })
-    }
-  }
+  claim result == narrowed(suspects, question, said)
 
   var left = List<Suspect>()
   for suspect in suspects {
@@ -104,8 +98,16 @@ fn after_answer(suspects: [Suspect], question: Question, said: Bool) -> List<Sus
 // Whether either answer would leave more than `limit` paths open. Most questions fail this within a
 // few suspects, which is what keeps the search quick.
 fn leaves_more_than(limit: Int, suspects: [Suspect], question: Question) -> Bool {
+  claim if result {
+    open_count(suspects, question, true) > limit or open_count(suspects, question, false) > limit
+  }
+
   var open_routes = [u8(0); 2]  // A bit for each path, after No and after Yes.
   for suspect in suspects {
+    invariant open_routes[0] < 16 and open_routes[1] < 16
+    invariant are_open(open_routes[0], suspects, question, false)
+    invariant are_open(open_routes[1], suspects, question, true)
+
     edit open = open_routes[if suspect.world.reply(suspect.memory, question) { 1 } else { 0 }]
     open |= u8(1) << suspect.world.safe
     if open.count_ones() > limit { return true }
@@ -115,8 +117,9 @@ fn leaves_more_than(limit: Int, suspects: [Suspect], question: Question) -> Bool
 }
 
 fn search(fork: Fork, suspects: [Suspect], questions: [Question], depth: Size) -> Plan? {
-  proved require every question in questions { fork.can_ask(question) }
+  proved require every question: Question { questions.has(question) == fork.can_ask(question) }
   claim if result is some(plan) { plan.wins(fork, suspects, depth) }
+  claim if result is none { is_hopeless(fork, suspects, depth) }
 
   // No suspects means that this answer can't be given, so the step is never reached.
   some_route = suspects.first()?.world.safe else 0
@@ -124,7 +127,12 @@ fn search(fork: Fork, suspects: [Suspect], questions: [Question], depth: Size) -
   if depth == 0 { return none }
 
   // A question whose answer is known is still tried, since it can change who lies next.
-  for question in questions {
+  for at, question in questions {
+    invariant every tried in questions[..at] { is_dead_end(fork, suspects, tried, depth) }
+
+    proof answers_decide(fork, suspects, question, depth)
+    proof too_many_paths(fork, suspects, question, depth)
+
     // The last question has to leave one path open, so the one before can leave two at most.
     if depth <= 2 and leaves_more_than(depth, suspects, question) { continue }
     yes = after_answer(suspects, question, true)
