@@ -18,6 +18,16 @@ pub type Case { pub readonly visit: Visit, secret: World }
   claim @secret.fits(@visit.heard)
   claim @visit.heard.size <= @visit.allowance
 
+  // This covers any method that's added later, too.
+  claim every method {
+    @secret == old @secret
+      and @visit.fork == old @visit.fork
+      and @visit.allowance == old @visit.allowance
+  }
+
+// The secret, for other modules' claims. Code can't call a spec function.
+pub spec fn Case.world(self) -> World { @secret }
+
 pub type Refusal = no_questions_left | cannot_be_asked
 
 // A wrong turn gives nothing else away.
@@ -35,8 +45,6 @@ pub fn Case.checked(fork: Fork, allowance: Size, plan: Plan, secret: World) -> C
 }
 
 pub fn Case.ask(edit self, question: Question) {
-  claim @secret == old @secret
-  claim @visit.fork == old @visit.fork and @visit.allowance == old @visit.allowance
   claim succeeds == ((old @visit.heard).size < @visit.allowance and @visit.fork.can_ask(question))
   claim if fails { @visit.heard == old @visit.heard }
   claim if succeeds {
@@ -52,6 +60,7 @@ pub fn Case.ask(edit self, question: Question) {
 
 pub fn Case.walk(self, route: Route) -> Outcome {
   claim (result is :safe(_)) == (route == @secret.safe)
+  claim if result is :safe(cast) { cast == @secret.cast }
 
   // A traveler who has ruled out every other path is never punished for it.
   claim if @visit.fork.open_routes(@visit.heard) == [route] { result is :safe(_) }
@@ -63,7 +72,6 @@ pub fn Case.walk(self, route: Route) -> Outcome {
 // calls this. It's here to prove that a fair case can be won through `ask`, with no luck.
 pub fn Case.follow(edit self, plan: Plan) -> Route {
   proved require plan.is_sure(@visit.fork, @visit.heard, @visit.questions_left())
-  claim @secret == old @secret
   claim succeeds and result == @secret.safe and @visit.fork.open_routes(@visit.heard) == [result]
 
   match plan {

@@ -50,6 +50,8 @@ fn Stage.plan_at_par(self, fork: Fork) -> Plan? {
 
 // The secret is drawn last, and evenly from every world, so the posted patterns are no clue to it.
 pub fn Stage.generate(self, edit rng: Rng) -> Case {
+  claim result.visit.heard.is_empty() and result.visit.allowance == @par + @spare
+
   var forks = @candidates()
   rng.shuffle(edit forks)
   for fork in forks {

@@ -171,3 +171,10 @@ pub fn Fork.open_routes(self, heard: [Exchange]) -> List<Route> {
 pub data Visit { fork: Fork, allowance: Size, heard: List<Exchange> }
 
 pub fn Visit.questions_left(self) -> Size { @allowance - @heard.size }
+
+// No world that fits the answers has any other path safe.
+pub spec fn Visit.leaves_only(self, route: Route) -> Bool {
+  every world: World {
+    if @fork.allows(world) and world.fits(@heard) { world.safe == route }
+  }
+}
