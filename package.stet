@@ -4,5 +4,13 @@ stet 55 sha384:26ddffcae810c9e652173bd82c143449b901fbec22662ef3d37be99e9c436ea6b
 limits src/main.stet
   may run nothing
 
-  // Walking a path is the only way to learn a case's secret, so no screen can peek at it.
-  only src/journey may use src/case.Case.walk
+  // Each of these could tell a case's secret, if it were tried on a copy or compared with a guess.
+  only src/climb may use src/case.Case.checked
+  only src/journey may use src/case.Case.ask, src/case.Case.walk, src/climb.Stage.generate
+  only src/app may use src/journey.Journey.new, src/journey.Journey.ask, src/journey.Journey.walk
+  only src/view may use src/app.App.confirm
+  only src/case may use src/case.Case.follow
+
+  // A plan reaches the player only as a nudge, which has its price, or after the fork.
+  only src/climb, src/journey, src/explain may use src/solver.best_plan
+  only src/debrief may use src/explain.stet

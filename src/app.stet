@@ -1,10 +1,12 @@
 // The state of the interface, and what the player can do to it.
 import ./debrief
 import ./draft { Draft }
+import ./fork { Visit }
 import ./guides { Route }
-import ./journey { Journey }
+import ./journey { Journey, Progress }
 import ./notebook { Notebook }
 import ./page { Page }
+import ./words { Names }
 
 // A seed that's picked at random is short enough to pass on to a friend.
 pub fn random_seed() -> Int { Random.below(1_000_000) }
@@ -23,6 +25,28 @@ pub type App {
 }
 
 pub fn App.new(seed: Int) -> App { App { seed, journey: Journey.new(seed) } }
+
+// All that a fork's screen is drawn from. It leaves out the case and the seed, since either would
+// lead to the secret.
+pub data Sight {
+  visit: Visit,
+  names: Names,
+  progress: Progress,
+  draft: Draft,
+  notice: Text?,
+  notebook: Notebook,
+}
+
+pub fn App.sight(self) -> Sight {
+  Sight {
+    visit: @journey.case.visit,
+    names: @journey.names,
+    progress: @journey.progress(),
+    draft: @draft,
+    notice: @notice,
+    notebook: @notebook,
+  }
+}
 
 // A key that isn't on offer does nothing.
 pub fn App.choose(edit self, key: Char) {

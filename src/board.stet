@@ -1,7 +1,7 @@
 // Draws a fork: the guides, the signpost, the posted patterns, the transcript, the notebook and the
 // question that's being put together.
 import extra/tui { Frame, Run, Style }
-import ./app { App }
+import ./app { Sight }
 import ./draft { Choice, Draft }
 import ./fork { Visit }
 import ./guides { Guide }
@@ -56,18 +56,18 @@ fn lay_out(frame: Frame, visit: Visit) -> Layout {
   }
 }
 
-pub fn draw(edit frame: Frame, app: App) {
-  visit = app.journey.case.visit
-  names = app.journey.names
+pub fn draw(edit frame: Frame, sight: Sight) {
+  visit = sight.visit
+  names = sight.names
   layout = lay_out(frame, visit)
-  island.draw(edit frame, app.journey, layout.left, layout.right - layout.left, layout.horizon)
-  draw_guides(edit frame, layout, visit, names, app.draft)
-  frame.put_row(layout.left + 1, layout.scene + 4, speech(visit, names, app.draft))
-  draw_signpost(edit frame, layout, visit, names, app.draft)
+  island.draw(edit frame, sight.progress, layout.left, layout.right - layout.left, layout.horizon)
+  draw_guides(edit frame, layout, visit, names, sight.draft)
+  frame.put_row(layout.left + 1, layout.scene + 4, speech(visit, names, sight.draft))
+  draw_signpost(edit frame, layout, visit, names, sight.draft)
   draw_posted(edit frame, layout, visit)
   draw_transcript(edit frame, layout, visit, names)
-  draw_notebook(edit frame, layout, visit, app.notebook)
-  draw_prompt(edit frame, layout, app)
+  draw_notebook(edit frame, layout, visit, sight.notebook)
+  draw_prompt(edit frame, layout, sight)
 }
 
 fn draw_heading(edit frame: Frame, layout: Layout, row: Int, title: [Run]) {
@@ -234,13 +234,18 @@ fn option(names: Names, choice: Choice) -> List<Run> {
   ink.key("{choice.key()}", meaning)
 }
 
-fn draw_prompt(edit frame: Frame, layout: Layout, app: App) {
-  visit = app.journey.case.visit
-  names = app.journey.names
-  draft = app.draft
+fn draw_prompt(edit frame: Frame, layout: Layout, sight: Sight) {
+  visit = sight.visit
+  names = sight.names
+  draft = sight.draft
   draw_heading(edit frame, layout, layout.prompt, [])
   frame.put(layout.margin, layout.prompt, "┴", faint)
-  frame.put(layout.left + 1, layout.prompt + 1, app.notice else prompt(visit, names, draft), strong)
+  frame.put(
+    layout.left + 1,
+    layout.prompt + 1,
+    sight.notice else prompt(visit, names, draft),
+    strong,
+  )
 
   // Paths have a row of their own, since they and the patterns don't always fit on one.
   var routes = List<Run>(), others = List<Run>()

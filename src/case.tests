@@ -34,3 +34,9 @@ test "following a sure plan leaves one path open" {
   var case = classic_case(1)
   expect case.follow(sound) == 1 and classic.open_routes(case.visit.heard) == [1]
 }
+
+// The same case with another secret, which has to fit what has been heard.
+pub fn with_secret(case: Case, other: World) -> Case {
+  expect case.visit.fork.allows(other) and other.fits(case.visit.heard)
+  Case { visit: case.visit, secret: other }
+}

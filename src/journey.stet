@@ -21,7 +21,7 @@ pub type Journey {
   pub readonly phase: Phase = :questioning,
   pub readonly lanterns: Size = max_lanterns,
   pub readonly crossings: List<Crossing> = [],
-  was_nudged: Bool = false,
+  pub readonly was_nudged: Bool = false,
   rng: Rng,
 }
   claim @case.visit.allowance == @names.stage.par + @names.stage.spare
@@ -63,6 +63,13 @@ pub fn Journey.new(seed: Int) -> Journey {
   names = Names { stage: :landing, party: Party.gather(edit rng) }
   case = Stage.landing.generate(edit rng)
   Journey { names, case, rng }
+}
+
+// How far the traveler has come.
+pub data Progress { stage: Stage, lanterns: Size, stars: Int, crossings: List<Crossing> }
+
+pub fn Journey.progress(self) -> Progress {
+  Progress { stage: @stage(), lanterns: @lanterns, stars: @stars(), crossings: @crossings }
 }
 
 pub fn Journey.stage(self) -> Stage { @names.stage }

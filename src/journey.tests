@@ -1,4 +1,19 @@
+import ./case
+import ./guides { World }
 import ./solver
+
+// A journey that has reasoned its way to `stage`.
+pub fn starting_at(stage: Stage, seed: Int) -> Journey {
+  var rng = random.new(seed)
+  names = Names { stage, party: Party.gather(edit rng) }
+  crossings = List.filled(Int(stage), Crossing.reasoned)
+  Journey { names, case: stage.generate(edit rng), crossings, rng }
+}
+
+// The same journey with another secret, and other luck to come.
+pub fn with_secret(journey: Journey, secret: World, seed: Int) -> Journey {
+  Journey { ..journey, case: case.with_secret(journey.case, secret), rng: random.new(seed) }
+}
 
 fn Journey.route_that_is(self, is_safe: Bool) -> Route {
   routes = @case.visit.fork.routes().filter(route => (@case.walk(route) is :safe(_)) == is_safe)

@@ -3,11 +3,16 @@ import extra/term_ui as ui
 import extra/tui { Event }
 import ./app { App, random_seed }
 import ./board
+import ./case
 import ./ink
 import ./story
 
 // This runs again after every key, so the state changes only inside a handler.
 pub fn show(edit app: App) {
+  // Only a key can put a question or try a path. Drawing can't, even on a copy of the game.
+  claim never uses case.Case.ask except [handle_fork_key]
+  claim never uses case.Case.walk except [handle_fork_key]
+
   ui.with_size((columns, rows) => {
     if columns < board.min_columns or rows < board.min_rows {
       ui.text(
@@ -44,7 +49,7 @@ fn show_journey(edit app: App) {
   match app.journey.phase {
     :questioning => {
       ui.on_event(event => handle_fork_key(edit app, event))
-      ui.canvas((edit frame) => board.draw(edit frame, app))
+      ui.canvas((edit frame) => board.draw(edit frame, app.sight()))
     }
     :walked(_, _) => {
       // It's Space and not Enter, so that one Enter too many doesn't skip the explanation.
@@ -59,7 +64,7 @@ fn show_journey(edit app: App) {
 }
 
 // Returns false for a key that's left to the rest of the view.
-fn handle_fork_key(edit app: App, event: Event) -> Bool {
+fn handle_fork_key(edit app: App, event: Event) -> Bool uses nothing {
   :key(key, :plain | :shift) = event else return false
   app.notice = none
   visit = app.journey.case.visit
