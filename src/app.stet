@@ -6,6 +6,7 @@ import ./guides { Route }
 import ./journey { Journey, Progress }
 import ./notebook { Notebook }
 import ./page { Page }
+import ./solver { Plan }
 import ./words { Names }
 
 // A seed that's picked at random is short enough to pass on to a friend.
@@ -23,6 +24,8 @@ pub type App {
   // This takes a search to write, so it's kept and not worked out for each frame.
   pub readonly debrief: Page = Page.new(),
 }
+  // Putting a question together costs nothing.
+  claim every pub method except [confirm, nudge, move_on] { identical(@journey, old @journey) }
 
 pub fn App.new(seed: Int) -> App { App { seed, journey: Journey.new(seed) } }
 
@@ -48,12 +51,7 @@ pub fn App.sight(self) -> Sight {
   }
 }
 
-// A key that isn't on offer does nothing.
-pub fn App.choose(edit self, key: Char) {
-  for (choice, next) in @draft.options(@journey.case.visit) {
-    if choice.key() == key { @draft = next }
-  }
-}
+pub fn App.choose(edit self, key: Char) { @draft = @draft.after(key, @journey.case.visit) }
 
 pub fn App.undo(edit self) { @draft = @draft.undone() }
 
@@ -61,6 +59,19 @@ pub fn App.clear(edit self) { @draft = :empty }
 
 // Puts the next step of a sure plan in the draft, for the player to take or leave.
 pub fn App.nudge(edit self) {
+  claim @journey.case == old @journey.case
+
+  // Whatever it suggests is the first step of a sure plan, and has been paid for.
+  claim if @draft != old @draft or @journey.was_nudged != old @journey.was_nudged {
+    @journey.was_nudged and any plan: Plan {
+      visit = @journey.case.visit
+      plan.is_sure(visit.fork, visit.heard, visit.questions_left()) and match plan {
+        :ask(question, _, _) => @draft == :ready(question)
+        :go(route) => @draft == :facing(route)
+      }
+    }
+  }
+
   match @journey.nudge() {
     some(:ask(question, _, _)) => @draft = :ready(question)
     some(:go(route)) => @draft = :facing(route)
@@ -69,6 +80,25 @@ pub fn App.nudge(edit self) {
 }
 
 pub fn App.confirm(edit self) {
+  spec before = old @journey.case.visit.heard
+  claim match old @draft {
+    :ready(question) => {
+      heard = @journey.case.visit.heard
+      heard.size == before.size + 1
+        and heard[..before.size] == before
+        and heard[before.size].question == question
+    }
+    :facing(route) => @journey.phase is :walked(taken, _) and taken == route
+    :empty | :addressed(_) | :about(_, _) | :leaving => identical(@journey, old @journey)
+  }
+
+  // A wrong turn is explained from this fork's transcript and the path taken, and nothing else.
+  claim if old @draft is :facing(route) and @journey.phase is :walked(_, :wrong) {
+    if debrief.wrong_turn(@journey.case.visit, @journey.names, route) returns page {
+      identical(@debrief, page)
+    }
+  }
+
   match @draft {
     :ready(question) => @journey.ask(question) catch _ { panic("a draft can always be asked") }
     :facing(route) => @walk(route)

@@ -48,6 +48,15 @@ pub fn Draft.options(self, visit: Visit) -> List<(Choice, Draft)> {
   choices.filter_map(choice => @extended(choice, visit).map(next => (choice, next)))
 }
 
+// A key that isn't on offer does nothing.
+pub fn Draft.after(self, key: Char, visit: Visit) -> Draft {
+  for (choice, next) in @options(visit) {
+    if choice.key() == key { return next }
+  }
+
+  self
+}
+
 // The draft as it was before its last key.
 pub fn Draft.undone(self) -> Draft {
   match self {

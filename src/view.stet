@@ -1,4 +1,6 @@
 // Which screen is shown, and what each key does.
+part proofs/view
+
 import extra/term_ui as ui
 import extra/tui { Event }
 import ./app { App, random_seed }
