@@ -1,3 +1,5 @@
+import ./model
+
 const classic = Fork { guide_count: 2, route_count: 2, posted: [:honest, :liar] }
 const spare = Fork { guide_count: 3, route_count: 3, posted: [:liar, :seesaw, :rival, :fox] }
 
@@ -8,6 +10,12 @@ fn yes(to: Guide, topic: Topic) -> Exchange {
 test "each guide takes a different posted pattern" {
   expect classic.worlds().size == 2 * 2
   expect spare.worlds().size == 3 * (4 * 3 * 2)
+}
+
+test "the worlds are those of the model, each just once" {
+  fork = Fork { ..spare, guide_count: each(2, 3, 4), route_count: each(2, 3, 4) }
+  expected = model.worlds(fork)
+  expect fork.worlds().size == expected.size and expected.all(world => fork.worlds().has(world))
 }
 
 test "the list of questions is exactly those that can be asked" (question: Question) {

@@ -1,6 +1,7 @@
 // A slow model of the guides, written from the posted wording. It keeps the whole conversation, and
 // calls none of the game's functions.
-import ./guides { Exchange, Question, World }
+import ./fork { Fork }
+import ./guides { Exchange, Pattern, Question, World }
 
 data Spoken { question: Question, said: Bool, was_true: Bool }
 
@@ -58,4 +59,26 @@ pub fn next_answer(world: World, heard: [Exchange], question: Question) -> (Bool
 
   said = spoken_answer(world, spoken, question)
   (said, said == true_answer(world, spoken, question))
+}
+
+// Any one path is safe, and the guides follow a different posted pattern each.
+pub fn worlds(fork: Fork) -> List<World> {
+  var casts: List<List<Pattern>> = [[]], found = List<World>()
+  for _ in 0..fork.guide_count {
+    casts =
+      casts.flat_map(cast => fork.posted.filter(it => not cast.has(it)).map(it => cast + [it]))
+  }
+
+  for cast in casts {
+    seats = cast + [:honest, :honest]
+    for safe in 0..fork.route_count {
+      found.push(World { safe, cast: [seats[0], seats[1], seats[2], seats[3]] })
+    }
+  }
+
+  found
+}
+
+pub fn fits(world: World, heard: [Exchange]) -> Bool {
+  transcript(world, heard.map(exchange => exchange.question)) == heard
 }
