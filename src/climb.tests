@@ -59,3 +59,20 @@ test "a seed repeats its case, and seeds vary the patterns and the safe path" {
 
   expect postings.size >= 4 and safe_routes.size == 4
 }
+
+// A secret that never came up could be ruled out without asking.
+test "every secret of a fork is drawn about as often as any other" {
+  set_time_limit(120s)
+  var rng = random.new(1), counts = Map<World, Int>()
+  for _ in 0..1200 {
+    case = Stage.mangroves.generate(edit rng)
+    for safe in case.visit.fork.routes() {
+      if case.walk(safe) is :safe(cast) { counts.increment(World { safe, cast }) }
+    }
+  }
+
+  forks = Stage.mangroves.candidates().filter(fork => Stage.mangroves.plan_at_par(fork) is not none)
+  worlds = forks.flat_map(fork => model.worlds(fork))
+  mean = 1200 / worlds.size
+  expect worlds.all(world => mean / 2 <= (counts.get(world) else 0) <= mean * 2)
+}

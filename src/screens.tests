@@ -1,0 +1,115 @@
+// The player knows only what's on the screen, so that has to be the fork that's being played.
+import random
+import ./app { App }
+import ./climb { Stage }
+import ./guides { Exchange, World }
+import ./model
+import ./places
+import ./player { keys_for, press }
+
+const scroll_bar = "┃"
+
+fn secret_of(game: App) -> World {
+  for safe in game.journey.case.visit.fork.routes() {
+    if game.journey.case.walk(safe) is :safe(cast) { return World { safe, cast } }
+  }
+
+  panic("one path is safe")
+}
+
+fn squeezed(text: Str) -> Text { text.words().map(word => "{word}").join(" ") }
+
+// The rows between the heading with this title and the next one, without the notebook.
+fn section(screen: Str, title: Str) -> List<Text> {
+  lines = screen.lines()
+  start = lines.find_where(line => line.contains("─ {title}")) else panic("it has no {title}")
+  below = lines[start + 1..]
+  end = below.find_where(line => line.contains("───")) else panic("{title} has no end")
+  below[..end].map(line => squeezed(line.cut_text("│").0)).filter(row => not row.is_empty())
+}
+
+fn expect_posted(screen: Str, game: App) {
+  fork = game.journey.case.visit.fork
+  names = game.journey.names
+  expect section(screen, "Patterns") == fork.posted.map(it => "{it.key} {it.title} {it.rule}")
+  expect screen.contains("with one left over") == (fork.posted.size > fork.guide_count)
+  for guide in fork.guides() { expect screen.contains("{guide.name} {names.guide(guide)}") }
+  for route in fork.routes() {
+    expect screen.contains("─ {route + 1} {places.route_name(names.stage, route)}")
+  }
+}
+
+fn expect_transcript(screen: Str, game: App, heard: [Exchange]) {
+  names = game.journey.names
+  allowance = names.stage.par + names.stage.spare
+  rows = section(screen, "Transcript")
+  expect rows.size == allowance and screen.contains("Transcript: {allowance - heard.size} question")
+  for at, row in rows {
+    exchange = heard.get(at) else {
+      expect row == "#{at + 1}"
+      continue
+    }
+
+    answer = if exchange.said { "Yes" } else { "No" }
+    expect row.starts_with("#{at + 1} {names.question(exchange.question)} {answer}")
+
+    // A wide screen has the guide's own words, and every screen has them for the latest answer.
+    phrase = names.party.person(exchange.question.to).phrase(exchange.said, at)
+    expect row.ends_with("? {answer}") or row.ends_with("? {phrase}")
+    if at == heard.size - 1 { expect screen.contains("“{phrase}”") }
+  }
+}
+
+test "at every fork, the screen has what's posted, each answer and the questions left" {
+  set_time_limit(120s)
+  stage = each(Stage.all)
+  size = each((80, 24), (120, 38))
+  var game = app.starting_at(stage, size.0), rng = random.new(size.0)
+  secret = secret_of(game)
+  questions = rng.sample(game.journey.case.visit.fork.questions(), stage.allowance())
+  for count in 0..=questions.size {
+    // None of these keys may use up a question, or disturb the guides.
+    screen = press(edit game, "ab1\x7f\x7f\x7fg1\x7f\x7f\r x??", size).text()
+    expect_posted(screen, game)
+    expect_transcript(screen, game, model.transcript(secret, questions[..count]))
+    _ = press(edit game, keys_for(questions[count % questions.size]))
+  }
+
+  expect game.journey.case.visit.heard.size == stage.allowance() and secret_of(game) == secret
+}
+
+test "a wrong turn's whole explanation is shown, by scrolling if the screen is small" {
+  set_time_limit(120s)
+  stage = each(Stage.ruins, Stage.cliffs)
+  var game = app.starting_at(stage, 1), rng = random.new(1)
+  for question in rng.sample(game.journey.case.visit.fork.questions(), stage.allowance()) {
+    _ = press(edit game, keys_for(question))
+  }
+
+  tall = press(edit game, "g{if secret_of(game).safe == 0 { 2 } else { 1 }}\r", (80, 200)).text()
+  expect squeezed(tall).starts_with(squeezed(game.debrief.text()))
+
+  rows = tall.lines().map(line => squeezed(line))
+  var seen = Set<Text>()
+  for presses in 0..200 by 10 {
+    screen = press(edit game, "\x1b[B".repeat(presses)).text()
+    seen.extend(screen.lines().map(line => squeezed(line.trim_suffix(scroll_bar))))
+  }
+
+  expect game.debrief.text().lines().size > 24 and rows.all(row => seen.has(row))
+}
+
+test "the title and the ending count the stars and lanterns that were won and kept" {
+  set_time_limit(120s)
+  var game = app.starting_at(:ridge, 1)
+  expect press(edit game, "").text().contains("Stars 7   Lanterns ●●●")
+  wrong = if secret_of(game).safe == 0 { 2 } else { 1 }
+  expect press(edit game, "g{wrong}\r ").text().contains("Stars 7   Lanterns ●●○")
+  expect press(edit game, "g{secret_of(game).safe + 1}\r").text().contains("That was luck")
+  expect press(edit game, " ").text().contains("Stars 7   Lanterns ●●○")
+  while game.journey.phase == :questioning { _ = press(edit game, "n\r") }
+  expect press(edit game, "").text().contains("You had a nudge")
+  ending = squeezed(press(edit game, " ").text())
+  expect ending.starts_with("You've crossed the island") and ending.contains("7 of 9 stars")
+  expect ending.contains("The Crater reasoned Cloud Ridge lucky The Harbor Cliffs nudged")
+}
