@@ -85,6 +85,8 @@ pub fn Case.follow(edit self, plan: Plan) -> Route {
       @ask(question)
       said = @visit.heard[@visit.heard.size - 1].said
       next = if said { if_yes } else { if_no }
+
+      // Each world that still fits gave this answer, so the rest of the plan is right in it.
       prove next.is_sure(@visit.fork, @visit.heard, @visit.questions_left())
       @follow(next)
     }

@@ -46,8 +46,6 @@ pub fn Fork.questions(self) -> List<Question> {
 
   prove every question: Question {
     if @can_ask(question) { all.has(question) }
-  } by {
-    prove @guides().has(question.to) and topics.has(question.topic)
   }
 
   all.filter(question => @can_ask(question))
@@ -127,16 +125,16 @@ pub fn Fork.worlds(self) -> List<World> {
   } by {
     if @allows(world) {
       bare = World { safe: world.safe, cast: [:honest; 4] }
-      prove uncast.has(bare)
+      prove uncast.has(bare)  // No seat is filled yet.
       one = bare.with_pattern(:a, world.cast[0])
       prove with_a.has(one)
       two = one.with_pattern(:b, world.cast[1])
-      prove with_b.has(two)
+      prove with_b.has(two)  // Two are.
       three = two.with_pattern(:c, world.cast[2])
       prove with_c.has(three)  // The prover can skip this, but a reader would miss it.
       four = three.with_pattern(:d, world.cast[3])
       prove with_d.has(four)
-      prove four == world
+      prove four == world  // All four are.
     }
   }
 
