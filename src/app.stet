@@ -24,6 +24,8 @@ pub type App {
   // This takes a search to write, so it's kept and not worked out for each frame.
   pub readonly debrief: Page = Page.new(),
 }
+  claim every pub method except [move_on] { @journey.case.world() == (old @journey.case).world() }
+
   // Putting a question together costs nothing.
   claim every pub method except [confirm, nudge, move_on] { identical(@journey, old @journey) }
 
