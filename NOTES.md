@@ -16,6 +16,8 @@
 5. After a wrong turn, the explanation uses only what was posted and what I heard. It never says
    that I could have known when I couldn't, and it admits it when the answers left the matter open.
 6. Until I commit to a path, nothing on the screen gives the secret away except the answers.
+7. I earn a star exactly when my answers left only the path I took and I had no nudge at that case.
+   I lose a lantern exactly when I take a wrong turn.
 
 ## Other rules
 - Guides don't answer questions about themselves.

@@ -27,32 +27,54 @@ spare run down from two to none.
 
 ## How sure is it?
 **Proved**
-- A case has exactly one safe path, and asking a question never changes it or who follows which
-  pattern. Each guide has a different posted pattern, and every answer comes from that pattern.
+- A case has exactly one safe path, and each guide has a different posted pattern. Asking, nudging
+  and walking change neither.
+- Every answer is the one that the words of its guide's pattern call for. The proof takes the
+  meaning of each sentence from src/wording.stet, which was written by hand.
 - A question that the fork allows is answered exactly when there's one left, and uses up one. A
-  refused question uses up none.
-- A path is called ruled out only if no assignment of the patterns fits the answers with that path
-  safe. When it's called possible, the example that's given does fit.
-- If the answers leave only one path, that path is safe.
+  refused question uses up none, and nor does a draft or a nudge.
+- A sure plan, put to the guides one question at a time, is never refused, and leaves exactly one
+  path open, which is the safe one.
+- Whatever a nudge offers is the first step of a sure plan, and the search for one gives up only if
+  there's none. For the explanation's advice, it finds the last point at which there was one.
+- A path is found to be ruled out only if no assignment of the patterns fits the answers with that
+  path safe. The argument then has a case for every assignment, and each case is true. When a path
+  is found possible, the example does fit. These proofs stop before anything is put into words.
+- A path earns a star exactly when the answers left only that path and no nudge was taken at that
+  case. A lantern is lost exactly on a wrong turn, and never by taking the only path that's left.
+  The journey ends when the third is lost or the ninth fork is passed, and no fork is skipped.
+- Two games at a fork that differ only in their secrets and seeds give the board the same things to
+  draw. That stays so after any move, until an answer differs or a path is walked. The proof doesn't
+  cover the view's own code, which picks the screen, handles `?` and `q`, and calls the board.
+
+**Enforced by the compiler**
+- The code that draws a fork, and the code that writes a wrong turn's explanation, are given neither
+  the case nor the seed.
+- The view can ask a question or walk a path only through the handler of a fork's keys. That this
+  handler is never tried on a copy of the game is only tested.
 
 **Checked whenever a case is made**
-- Some line of questioning finds the safe path within the allowance, whatever the secret is. The
-  game finds such a plan and plays it against every possible secret. It's proved that this misses no
-  secret, and that no case can exist without passing.
+- There's a sure plan within the allowance: one that finds the safe path whatever the secret is. The
+  game finds it and plays it against every possible secret. It's proved that this misses no secret,
+  and that no case can exist without passing.
 
 **Only tested**
-- Each pattern behaves as it's worded. The proofs take the patterns' code as given, so it's compared
-  with a separate model.
-- Every stage can always produce a case. The tests win every case that can be generated.
+- Every stage can always produce a case, and its par is the fewest questions that are sure to be
+  enough. The tests win every case that can be generated.
+- Secrets are drawn evenly, and apart from the guides' personalities. Each is tested at one stage.
 - The keys can make every question that a plan may need.
-- The explanation's argument by cases, its advice on what to ask, and all of its wording. The code
-  that writes it isn't given the secret.
-- The screens, the notebook, stars and lanterns.
+- The explanation's words. For sample cases at every stage, a test reads each sentence back and
+  checks it against a separate model of the guides.
+- The screen shows the posted patterns, the answers and the questions left. For sample cases at
+  every stage, other secrets that fit the answers give the same text and styles, and the same
+  explanation of a wrong turn.
+- The notebook, the other pages, and how stars and lanterns are shown.
 
 ## The code
 | In src/ | |
 |-|-|
 | guides, fork | The patterns and questions, and what follows from the answers |
+| wording, proofs/ | What the posted words mean, and the longer proofs |
 | solver, case, climb | Finding a sure plan, holding the secret, and generating each stage's cases |
 | explain, debrief | The reasoning after a turn, and its wording |
 | journey, draft, notebook, app | The state of a game |
