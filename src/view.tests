@@ -129,15 +129,21 @@ test "the help fits on the smallest screen, and leaves the fork as it was" {
   expect screen_after("ab?1x ") == screen_after("ab")
 }
 
-test "q asks first if there's a journey to lose" {
-  for (keys, has_quit) in [("q", true), ("a1\rq", false), ("a1\rqq", true)] {
-    var app = App.new(1), session = ui.Session.new((80, 24))
-    session.send_keys(keys)
-    _ = session.render((edit provider) => with ui.View = edit provider { show(edit app) })
-    expect session.has_quit() == has_quit
-  }
+fn has_quit_after(keys: Str) -> Bool {
+  var app = App.new(1), session = ui.Session.new((80, 24))
+  session.send_keys(keys)
+  _ = session.render((edit provider) => with ui.View = edit provider { show(edit app) })
+  session.has_quit()
+}
 
+test "q asks first if there's a journey to lose" {
+  expect has_quit_after("q") and not has_quit_after("a1\rq") and has_quit_after("a1\rqq")
   expect screen_after("a1\rqg1\r\x1b[27u") == screen_after("a1\r")
+}
+
+test "q asks first after a wrong turn at the first fork" {
+  expect not has_quit_after("g1\r q")
+  expect screen_after("g1\r q").contains("Leave the island?")
 }
 
 test "guessing ends in the dark, and Enter starts another island" {
