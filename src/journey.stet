@@ -38,7 +38,7 @@ pub type Journey {
   claim @lanterns <= 3
   claim match @phase {
     :stranded => @lanterns == 0
-    :walked(_, :wrong) => true
+    :walked(_, :wrong) => @lanterns < 3
     :questioning | :walked(_, :safe(_)) | :crossed => @lanterns > 0
   }
 
@@ -55,6 +55,16 @@ pub type Journey {
   claim every pub method except [ask, move_on] { @case == old @case }
   claim every pub method except [nudge, move_on] { @was_nudged == old @was_nudged }
   claim every pub method except [walk, move_on] { @phase == old @phase }
+
+  // Any move leaves something to lose by quitting, until the journey ends.
+  claim every pub method {
+    @is_under_way()
+      or @phase is :crossed | :stranded
+      or (@phase == old @phase
+        and @case.visit == old @case.visit
+        and @was_nudged == old @was_nudged
+        and not (old self).is_under_way())
+  }
 
 pub fn Journey.new(seed: Int) -> Journey {
   claim result.is_at_fresh_fork(:landing) and result.lanterns == 3
