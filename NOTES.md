@@ -31,5 +31,5 @@
   which pattern is revealed only after a right turn.
 - A lucky guess passes the fork, with no star. A nudge that has no sure way to offer costs nothing.
 - The notebook has no effect on the game, and is cleared for each case.
-- Nothing is saved, so quitting in the middle of a journey asks first.
+- Nothing is saved, so `q` asks first from a journey's first question, nudge or walk until its end.
 - In a window that's too small, the game asks for a larger one, and takes no moves.

@@ -96,7 +96,10 @@ pub fn Journey.stars(self) -> Int { @crossings.count(crossing => crossing == :re
 // Whether quitting now would lose anything.
 pub fn Journey.is_under_way(self) -> Bool {
   match @phase {
-    :questioning => @stage() != :landing or not @case.visit.heard.is_empty()
+    :questioning => {
+      has_walked = @stage() != :landing or @lanterns < max_lanterns
+      has_walked or @was_nudged or not @case.visit.heard.is_empty()
+    }
     :walked(_, _) => true
     :crossed | :stranded => false
   }

@@ -138,6 +138,7 @@ fn has_quit_after(keys: Str) -> Bool {
 
 test "q asks first if there's a journey to lose" {
   expect has_quit_after("q") and not has_quit_after("a1\rq") and has_quit_after("a1\rqq")
+  expect has_quit_after("ab1q") and not has_quit_after("nq")
   expect screen_after("a1\rqg1\r\x1b[27u") == screen_after("a1\r")
 }
 
