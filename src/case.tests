@@ -40,3 +40,9 @@ pub fn with_secret(case: Case, other: World) -> Case {
   expect case.visit.fork.allows(other) and other.fits(case.visit.heard)
   Case { visit: case.visit, secret: other }
 }
+
+// The same case with more questions.
+pub fn with_allowance(case: Case, allowance: Size) -> Case {
+  expect allowance >= case.visit.allowance
+  Case { ..case, visit: Visit { ..case.visit, allowance } }
+}

@@ -15,6 +15,20 @@ pub fn with_secret(journey: Journey, secret: World, seed: Int) -> Journey {
   Journey { ..journey, case: case.with_secret(journey.case, secret), rng: random.new(seed) }
 }
 
+// A journey that has ended, on the far shore or with no lantern left.
+pub fn ended(crossings: [Crossing], lanterns: Size) -> Journey {
+  start = Journey.new(1)
+  stage = Stage.all[min(crossings.size, Stage.all.size - 1)]
+  Journey {
+    ..start,
+    names: Names { ..start.names, stage },
+    case: case.with_allowance(start.case, stage.allowance()),
+    phase: if lanterns == 0 { :stranded } else { :crossed },
+    lanterns,
+    crossings,
+  }
+}
+
 fn Journey.route_that_is(self, is_safe: Bool) -> Route {
   routes = @case.visit.fork.routes().filter(route => (@case.walk(route) is :safe(_)) == is_safe)
   routes[0]
