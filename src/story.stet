@@ -1,7 +1,7 @@
 // The pages that open and close a journey.
 import ./climb { Stage }
 import ./ink { faint, gold, run, strong }
-import ./journey { Journey }
+import ./journey { Journey, max_lanterns }
 import ./page { Page }
 import ./places
 
@@ -38,18 +38,25 @@ fn add_keys(edit page: Page, keys: Str, meaning: Str) {
   page.add_runs("  {keys.pad_end(16)}", [run(meaning)])
 }
 
-table farewell(stars: Int) -> Str {
-  0..=2 => "The guides are already calling you the luckiest fool they ever met."
-  3..=5 => "The guides agree that you did well. Some of them mean it."
-  6..=8 => "The guides have asked for harder patterns before you come again."
-  else  => "Not one step was a guess. For once, the guides have nothing to say."
+fn farewell(journey: Journey) -> Str {
+  match journey.stars() {
+    0..=2 if journey.crossings.has(:lucky) => {
+      "The guides are already calling you the luckiest fool they ever met."
+    }
+    0..=2 => "The guides suspect that somebody was whispering in your ear."
+    3..=5 => "The guides agree that you did well. Some of them mean it."
+    9 if journey.lanterns == max_lanterns => {
+      "Not one step was a guess. For once, the guides have nothing to say."
+    }
+    else => "The guides have asked for harder patterns before you come again."
+  }
 }
 
 pub fn ending(journey: Journey, seed: Int) -> Page {
   var page = Page.new()
   if journey.phase == :crossed {
     page.add("You've crossed the island, and your ship is still there.", ink.good)
-    page.add(farewell(journey.stars()))
+    page.add(farewell(journey))
   } else {
     page.add("Your last lantern goes out.", ink.bad)
     page.add("In time you learn a pattern of your own, and settle down at a fork as a guide.")

@@ -26,6 +26,7 @@ fn is_deserved(line: Str, crossings: [Crossing], lanterns: Size) -> Bool? {
     "The guides have asked for harder patterns before you come again." => stars >= 6
     "The guides agree that you did well. Some of them mean it." => stars >= 3
     "The guides are already calling you the luckiest fool they ever met." => crossings.has(:lucky)
+    "The guides suspect that somebody was whispering in your ear." => crossings.has(:nudged)
     "In time you learn a pattern of your own, and settle down at a fork as a guide." =>
       lanterns == 0
     else => none
