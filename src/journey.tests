@@ -75,3 +75,17 @@ test "each wrong turn costs a lantern and brings a fresh case, and the third end
 
   expect journey.phase == :stranded and journey.crossings.is_empty()
 }
+
+fn Journey.leave(edit self, is_safe: Bool) {
+  @walk(@route_that_is(is_safe))
+  @move_on()
+}
+
+test "a wrong turn doesn't change the island's next fork" {
+  var straight = Journey.new(1), astray = Journey.new(1)
+  astray.leave(false)
+  astray.leave(true)
+  straight.leave(true)
+  expect astray.stage() == :dunes and straight.stage() == :dunes
+  expect astray.names == straight.names and astray.case == straight.case
+}
