@@ -89,3 +89,46 @@ test "a wrong turn doesn't change the island's next fork" {
   expect astray.stage() == :dunes and straight.stage() == :dunes
   expect astray.names == straight.names and astray.case == straight.case
 }
+
+type Move = ask(u8) | nudge | go_astray | go_on
+
+// The journey of someone who asked nothing, and went wrong only at `stage`.
+fn straight_to(seed: Int, stage: Stage, wrong_turns: Int) -> Journey {
+  var journey = Journey.new(seed)
+  while journey.stage() != stage { journey.leave(true) }
+  for _ in 0..wrong_turns { journey.leave(false) }
+  journey
+}
+
+// This stops after the sixth fork, since the last three are slow to generate.
+test "each try at a fork has the same guides and case, whatever was done before" (
+  seed: Int,
+  moves: List<Move>,
+) {
+  set_time_limit(120s)
+  var journey = Journey.new(seed), wrong_turns = 0
+  for move in moves {
+    visit = journey.case.visit
+    match move {
+      :ask(pick) if visit.questions_left() > 0 => {
+        questions = visit.fork.questions()
+        journey.ask(questions[pick % questions.size])
+      }
+      :nudge => _ = journey.nudge()
+      :go_astray if journey.lanterns > 1 => {
+        journey.leave(false)
+        wrong_turns += 1
+      }
+      :go_on if journey.stage() != :ruins => {
+        journey.leave(true)
+        wrong_turns = 0
+      }
+      else => continue
+    }
+
+    if move is :go_astray | :go_on {
+      straight = straight_to(seed, journey.stage(), wrong_turns)
+      expect journey.names == straight.names and journey.case == straight.case
+    }
+  }
+}
