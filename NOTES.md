@@ -29,6 +29,8 @@
   That fewest number never falls from one fork to the next.
 - A wrong turn leads to a new case at the same stage, and the third ends the journey. Who followed
   which pattern is revealed only after a right turn.
+- A seed fixes each fork's first case, and those that follow wrong turns there, whatever was done at
+  earlier forks.
 - A lucky guess passes the fork, with no star. A nudge that has no sure way to offer costs nothing.
 - The notebook has no effect on the game, and is cleared for each case.
 - Nothing is saved, so `q` asks first from a journey's first question, nudge or walk until its end.

@@ -13,7 +13,6 @@ import ./words { Names }
 pub fn random_seed() -> Int { Random.below(1_000_000) }
 
 pub type App {
-  pub readonly seed: Int,
   pub is_reading_help: Bool = false,
   pub is_confirming_quit: Bool = false,
   pub readonly journey: Journey,
@@ -29,7 +28,7 @@ pub type App {
   // Putting a question together costs nothing.
   claim every pub method except [confirm, nudge, move_on] { identical(@journey, old @journey) }
 
-pub fn App.new(seed: Int) -> App { App { seed, journey: Journey.new(seed) } }
+pub fn App.new(seed: Int) -> App { App { journey: Journey.new(seed) } }
 
 // All that a fork's screen is drawn from. It leaves out the case and the seed, since either would
 // lead to the secret.

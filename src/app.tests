@@ -3,10 +3,10 @@ import ./guides { World }
 import ./journey
 
 pub fn starting_at(stage: Stage, seed: Int) -> App {
-  App { seed, journey: journey.starting_at(stage, seed) }
+  App { journey: journey.starting_at(stage, seed) }
 }
 
 // The game as it would be on another island, which has looked the same so far.
 pub fn with_secret(app: App, secret: World, seed: Int) -> App {
-  App { ..app, seed, journey: journey.with_secret(app.journey, secret, seed) }
+  App { ..app, journey: journey.with_secret(app.journey, secret, seed) }
 }

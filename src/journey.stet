@@ -16,6 +16,7 @@ pub type Crossing = reasoned | nudged | lucky
 pub type Phase = questioning | walked(Route, Outcome) | crossed | stranded
 
 pub type Journey {
+  pub readonly seed: Int,
   pub readonly names: Names,
   pub readonly case: Case,
   pub readonly phase: Phase = :questioning,
@@ -69,11 +70,14 @@ pub type Journey {
 pub fn Journey.new(seed: Int) -> Journey {
   claim result.is_at_fresh_fork(:landing) and result.lanterns == 3
 
-  var rng = random.new(seed)
+  var rng = luck_at(:landing, seed)
   names = Names { stage: :landing, party: Party.gather(edit rng) }
   case = Stage.landing.generate(edit rng)
-  Journey { names, case, rng }
+  Journey { seed, names, case, rng }
 }
+
+// Each stage draws its cases apart from the others, so a wrong turn doesn't change the forks ahead.
+fn luck_at(stage: Stage, seed: Int) -> Rng { random.stream(seed, Int(stage)) }
 
 // How far the traveler has come.
 pub data Progress { stage: Stage, lanterns: Size, stars: Int, crossings: List<Crossing> }
@@ -179,6 +183,7 @@ pub fn Journey.move_on(edit self) {
   } else if @phase is :walked(_, :wrong) {
     @arrive(@stage())
   } else if @stage().next() is some(next) {
+    @rng = luck_at(next, @seed)
     @arrive(next)
   } else {
     @phase = :crossed

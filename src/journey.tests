@@ -7,12 +7,12 @@ pub fn starting_at(stage: Stage, seed: Int) -> Journey {
   var rng = random.new(seed)
   names = Names { stage, party: Party.gather(edit rng) }
   crossings = List.filled(Int(stage), Crossing.reasoned)
-  Journey { names, case: stage.generate(edit rng), crossings, rng }
+  Journey { seed, names, case: stage.generate(edit rng), crossings, rng }
 }
 
 // The same journey with another secret, and other luck to come.
 pub fn with_secret(journey: Journey, secret: World, seed: Int) -> Journey {
-  Journey { ..journey, case: case.with_secret(journey.case, secret), rng: random.new(seed) }
+  Journey { ..journey, seed, case: case.with_secret(journey.case, secret), rng: random.new(seed) }
 }
 
 // A journey that has ended, on the far shore or with no lantern left.

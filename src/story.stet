@@ -52,7 +52,7 @@ fn farewell(journey: Journey) -> Str {
   }
 }
 
-pub fn ending(journey: Journey, seed: Int) -> Page {
+pub fn ending(journey: Journey) -> Page {
   var page = Page.new()
   if journey.phase == :crossed {
     page.add("You've crossed the island, and your ship is still there.", ink.good)
@@ -71,6 +71,6 @@ pub fn ending(journey: Journey, seed: Int) -> Page {
     ])
   }
 
-  page.begin("To play this island again, start with --seed {seed}.", faint)
+  page.begin("To play this island again, start with --seed {journey.seed}.", faint)
   page
 }

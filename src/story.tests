@@ -1,7 +1,7 @@
 import ./journey { Crossing }
 
 fn ending_after(crossings: [Crossing], lanterns: Size) -> Text {
-  ending(journey.ended(crossings, lanterns), 1).text()
+  ending(journey.ended(crossings, lanterns)).text()
 }
 
 test "nine stars are free of guesses only if no lantern was lost" {

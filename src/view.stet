@@ -59,7 +59,7 @@ fn show_journey(edit app: App) {
       if ui.is_pressed(:char(' ')) { app.move_on() }
     }
     :crossed | :stranded => {
-      story.ending(app.journey, app.seed).show("ending", ink.key("Enter", "another island"))
+      story.ending(app.journey).show("ending", ink.key("Enter", "another island"))
       if ui.is_pressed(:enter) { app = App.new(random_seed()) }
     }
   }
