@@ -50,8 +50,8 @@ spare run down from two to none.
 **Enforced by the compiler**
 - The code that draws a fork, and the code that writes a wrong turn's explanation, are given neither
   the case nor the seed.
-- The view can ask a question or walk a path only through the handler of a fork's keys. That this
-  handler is never tried on a copy of the game is only tested.
+- The view can ask a question, walk a path or get a nudge only in answer to a key that was pressed.
+  It still holds the whole game and its seed, and that it gives nothing else away is only tested.
 
 **Checked whenever a case is made**
 - There's a sure plan within the allowance: one that finds the safe path whatever the secret is. The

@@ -7,13 +7,15 @@ import ./app { App, random_seed }
 import ./board
 import ./case
 import ./ink
+import ./journey
 import ./story
 
 // This runs again after every key, so the state changes only inside a handler.
 pub fn show(edit app: App) {
-  // Only a key can put a question or try a path. Drawing can't, even on a copy of the game.
-  claim never uses case.Case.ask except [handle_fork_key]
-  claim never uses case.Case.walk except [handle_fork_key]
+  // A question is put, a path tried or a nudge given only in answer to a key that was pressed.
+  claim never uses case.Case.ask except [take_fork_keys]
+  claim never uses case.Case.walk except [take_fork_keys]
+  claim never uses journey.Journey.nudge except [take_fork_keys]
 
   ui.with_size((columns, rows) => {
     if columns < board.min_columns or rows < board.min_rows {
@@ -50,7 +52,7 @@ fn confirm_quit(edit app: App) {
 fn show_journey(edit app: App) {
   match app.journey.phase {
     :questioning => {
-      ui.on_event(event => handle_fork_key(edit app, event))
+      take_fork_keys(edit app)
       ui.canvas((edit frame) => board.draw(edit frame, app.sight()))
     }
     :walked(_, _) => {
@@ -64,6 +66,9 @@ fn show_journey(edit app: App) {
     }
   }
 }
+
+// The claims in `show` let this alone call the handler, so that nothing can make up keys for it.
+fn take_fork_keys(edit app: App) { ui.on_event(event => handle_fork_key(edit app, event)) }
 
 // Returns false for a key that's left to the rest of the view.
 fn handle_fork_key(edit app: App, event: Event) -> Bool uses nothing {
