@@ -5,6 +5,8 @@
   singles that out, but may leave it unknown who follows which pattern.
 - **Does "only after someone else has been honest" mean at any earlier time, or just before?** It's
   taken to mean the answer just before, and that guide then always lies.
+- **Should the screen say that a guide who "lies only" at some point always lies there?** Every such
+  pattern is taken that way, and sure plans depend on it. The player has to infer it.
 - **May the explanation of a wrong turn say which path was safe?** Only if the answers proved it.
 
 ## Rules that must always hold

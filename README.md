@@ -43,6 +43,8 @@ spare run down from two to none.
 - A path earns a star exactly when the answers left only that path and no nudge was taken at that
   case. A lantern is lost exactly on a wrong turn, and never by taking the only path that's left.
   The journey ends when the third is lost or the ninth fork is passed, and no fork is skipped.
+- A journey counts as under way from its first question, nudge or walk until it ends. That `q` then
+  asks before quitting is only tested.
 - Two games at a fork that differ only in their secrets and seeds give the board the same things to
   draw. That stays so after any move, until an answer differs or a path is walked. The proof doesn't
   cover the view's own code, which picks the screen, handles `?` and `q`, and calls the board.
@@ -62,13 +64,15 @@ spare run down from two to none.
 - Every stage can always produce a case, and its par is the fewest questions that are sure to be
   enough. The tests win every case that can be generated.
 - Secrets are drawn evenly, and apart from the guides' personalities. Each is tested at one stage.
+- A seed gives the same cases whatever the player did at earlier forks. It's tested up to the sixth.
 - The keys can make every question that a plan may need.
 - The explanation's words. For sample cases at every stage, a test reads each sentence back and
   checks it against a separate model of the guides.
 - The screen shows the posted patterns, the answers and the questions left. For sample cases at
   every stage, other secrets that fit the answers give the same text and styles, and the same
   explanation of a wrong turn.
-- The notebook, the other pages, and how stars and lanterns are shown.
+- The ending is true of the journey, for every mix of crossings and lanterns.
+- The notebook, the help page, and how stars and lanterns are shown.
 
 ## The code
 | In src/ | |
