@@ -67,7 +67,7 @@ fn show_journey(edit app: App) {
   }
 }
 
-// The claims in `show` let this alone call the handler, so that nothing can make up keys for it.
+// The claims in `show` allow no other way to the handler, so nothing can make up keys for it.
 fn take_fork_keys(edit app: App) { ui.on_event(event => handle_fork_key(edit app, event)) }
 
 // Returns false for a key that's left to the rest of the view.
