@@ -1,27 +1,29 @@
 # Notes
 
 ## Open questions about the spec
-- **What is a case's "one answer"?** It's taken to be the safe path. Careful questioning always
-  singles that out, but may leave it unknown who follows which pattern.
-- **Does "only after someone else has been honest" mean at any earlier time, or just before?** It's
-  taken to mean the answer just before, and that guide then always lies.
-- **Should the screen say that a guide who "lies only" at some point always lies there?** Every such
-  pattern is taken that way, and sure plans depend on it. The player has to infer it.
-- **May the explanation of a wrong turn say which path was safe?** Only if the answers proved it.
+None.
 
 ## Rules that must always hold
 1. Every fork has exactly one safe path, and it doesn't move while I'm there.
 2. I can always find it within the allowance by careful questioning, whoever follows which pattern
    and without luck.
-3. Each guide follows one posted pattern, as it's worded, from my first question to my last.
+3. Each guide follows one posted pattern, as it's worded, from my first question to my last. The
+   words on the screen are enough to work out every answer that such a guide gives.
 4. I get exactly the questions I was allowed, and only a question that's answered uses one up.
 5. After a wrong turn, the explanation uses only what was posted and what I heard. It never says
    that I could have known when I couldn't, and it admits it when the answers left the matter open.
-6. Until I commit to a path, nothing on the screen gives the secret away except the answers.
+6. Until I commit to a path, nothing on the screen gives the secret away except the answers. It's
+   enough that tests check that the view gives nothing else away, so long as README.md says so.
 7. I earn a star exactly when my answers left only the path I took and I had no nudge at that case.
    I lose a lantern exactly when I take a wrong turn.
+8. `Q` and `q` always do the same thing.
 
 ## Other rules
+- A case's one answer is its safe path. Who follows which pattern may stay unknown.
+- The Seesaw, Wary, Rival, Touchy, Fox and Mimic always lie at the stated times, and tell the truth
+  at all others. Both halves are posted at the fork, and on the page after a right or wrong turn.
+- "After someone else has been honest" means the answer just before.
+- The explanation of a wrong turn names the safe path only if the answers proved it.
 - Guides don't answer questions about themselves.
 - Patterns start afresh at each fork. An answer that a guide only imagines, for "Would B say…",
   isn't one of B's answers, and doesn't count as the answer just before.
@@ -34,6 +36,8 @@
 - A seed fixes each fork's first case, and those that follow wrong turns there, whatever was done at
   earlier forks.
 - A lucky guess passes the fork, with no star. A nudge that has no sure way to offer costs nothing.
+- A nudge costs the star even when the answers have already proved the path, since working out what
+  they prove is the puzzle.
 - The notebook has no effect on the game, and is cleared for each case.
 - Nothing is saved, so `q` asks first from a journey's first question, nudge or walk until its end.
 - In a window that's too small, the game asks for a larger one, and takes no moves.
