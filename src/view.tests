@@ -44,6 +44,24 @@ test "a path is only walked after Enter, and Space moves on" {
   expect screen_after("g2\r ").contains("Salt Flat")
 }
 
+const to_the_dunes = "ab1\rg2\r "
+
+test "the fork says when the Seesaw always lies, and that they tell the truth otherwise" {
+  screen = screen_after(to_the_dunes)
+  expect screen.contains("Always lies in their own 2nd answer, 4th and so on.")
+  expect screen.contains("Tells the truth at all other times.")
+  expect screen.contains("4 questions left")
+}
+
+test "an explanation that counts on the Seesaw's lie has both halves of that rule in its record" {
+  screen = screen_after("{to_the_dunes}bah\rb3\rg1\r")
+  expect screen.contains("The answers had settled it: only the Salt Flat could be safe.")
+  expect screen.contains("#1 Basil, is Ada Honest? Yes.")
+  expect screen.contains("#2 Basil, is the Salt Flat safe? No.")
+  expect screen.contains("Seesaw   Always lies in their own 2nd answer, 4th and so on.")
+  expect screen.contains("Tells the truth at all other times.")
+}
+
 test "a window that's too small says so, and takes no moves" {
   var app = App.new(1)
   expect press(edit app, "g1\r", (79, 24)).contains("at least 80 by 24")
