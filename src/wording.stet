@@ -3,8 +3,10 @@ part of guides
 // What the posted wording means. This looks only at the words that the player reads and at the
 // transcript, and never at which pattern has those words, or at a Memory.
 
-// The answer that `rule` calls for, or none if these aren't words that it knows. `ordinal` is 1 for
-// the guide's own first answer, and `previous` is the answer just before, whoever gave it.
+// The answer that `rule` calls for, or none if it leaves the answer open or these aren't words that
+// it knows. Read each sentence as strictly as a logician would, and never for what it suggests.
+// `ordinal` is 1 for the guide's own first answer, and `previous` is the answer just before,
+// whoever gave it.
 spec fn called_for(
   rule: Str,
   question: Question,
@@ -20,21 +22,13 @@ spec fn called_for(
   match rule {
     "Never lies." => truth
     "Always lies." => lie
-    "Lies only in their own 2nd answer, 4th, and so on." => if ordinal % 2 == 0 {
-      lie
-    } else {
-      truth
-    }
-    "Lies only in their own first answer." => if ordinal == 1 { lie } else { truth }
-    "Lies only right after another guide told the truth." => {
-      if after_another and not after_lie { lie } else { truth }
-    }
+    "Lies only in their own 2nd answer, 4th, and so on." if ordinal % 2 != 0 => truth
+    "Lies only in their own first answer." if ordinal != 1 => truth
+    "Lies only right after another guide told the truth." if not after_another or after_lie => truth
     "Always says Yes, true or not." => true
-    "Lies only if they also gave the answer just before." => if after_self { lie } else { truth }
-    "Lies unless the question is about another guide." => if is_about_guide { truth } else { lie }
-    "Lies only right after another guide told a lie." => {
-      if after_another and after_lie { lie } else { truth }
-    }
+    "Lies only if they also gave the answer just before." if not after_self => truth
+    "Lies unless the question is about another guide." if not is_about_guide => lie
+    "Lies only right after another guide told a lie." if not after_another or not after_lie => truth
     "Repeats the last Yes or No. Truthful if none yet." => previous?.said else truth
     else => none
   }
@@ -93,6 +87,11 @@ proof fn last_is_remembered(world: World, heard: [Exchange]) {
       turns_are_counted(world, earlier, guide)
     }
   }
+}
+
+// No pattern's words leave an answer open, whatever is asked and whatever has been said.
+pub proof fn words_settle_every_answer(world: World, heard: [Exchange], question: Question) {
+  claim worded_answer(world, heard, question) is not none
 }
 
 // Whatever has been said, each guide's next answer is the one that their posted wording calls for.
