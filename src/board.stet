@@ -4,7 +4,7 @@ import extra/tui { Frame, Run, Style }
 import ./app { Sight }
 import ./draft { Choice, Draft }
 import ./fork { Visit }
-import ./guides { Guide }
+import ./guides { Guide, other_times }
 import ./ink { faint, gold, plain, run, strong }
 import ./island
 import ./notebook { Cell, Mark, Notebook }
@@ -34,6 +34,9 @@ data Layout {
   prompt: Int,
 }
 
+// There's no room to give each rule a second row, so the rules that need one share a footnote.
+fn has_footnote(visit: Visit) -> Bool { visit.fork.posted.any(it => it.has_other_times()) }
+
 // The parts are stacked from the bottom up, with a gap between them if there's room.
 fn lay_out(frame: Frame, visit: Visit) -> Layout {
   width = min(frame.columns, max_width)
@@ -41,7 +44,8 @@ fn lay_out(frame: Frame, visit: Visit) -> Layout {
   gap = if frame.rows >= 30 { 1 } else { 0 }
   prompt = frame.rows - 5
   transcript = prompt - gap - 1 - visit.allowance
-  posted = transcript - gap - 1 - visit.fork.posted.size
+  footnote_rows = if has_footnote(visit) { 1 } else { 0 }
+  posted = transcript - gap - 1 - visit.fork.posted.size - footnote_rows
   scene = posted - gap - 5
   right = left + width
   Layout {
@@ -128,12 +132,14 @@ fn draw_posted(edit frame: Frame, layout: Layout, visit: Visit) {
   note = if has_spare { "a different one each, with one left over" } else { "a different one each" }
   draw_heading(edit frame, layout, layout.posted, [run(" Patterns", strong), run(": {note} ")])
   for at, pattern in visit.fork.posted {
-    row: List<Run> = [
-      run("{pattern.key} ", gold),
-      run(pattern.title.pad_end(9), strong),
-      run(pattern.rule),
-    ]
+    title = pattern.title + if pattern.has_other_times() { "*" } else { "" }
+    row: List<Run> = [run("{pattern.key} ", gold), run(title.pad_end(9), strong), run(pattern.rule)]
     frame.put_row(layout.left + 1, layout.posted + 1 + at, row)
+  }
+
+  if has_footnote(visit) {
+    footnote: List<Run> = [run("* ".pad_start(11), strong), run(other_times)]
+    frame.put_row(layout.left + 1, layout.posted + 1 + visit.fork.posted.size, footnote)
   }
 }
 

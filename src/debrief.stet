@@ -1,7 +1,7 @@
 // What the traveler is told after walking a path.
 import ./explain { Objection }
 import ./fork { Fork, Visit }
-import ./guides { Pattern, Route }
+import ./guides { Pattern, Route, other_times }
 import ./ink { bad, faint, good, run, strong }
 import ./journey { Crossing }
 import ./page { Page }
@@ -83,6 +83,7 @@ fn add_record(edit page: Page, visit: Visit, names: Names) {
   page.begin("What was posted, and what you heard", faint)
   for pattern in visit.fork.posted {
     page.add_runs("  ", [run(pattern.title.pad_end(9), strong), run(pattern.rule)])
+    if pattern.has_other_times() { page.add_runs("  ", [run(" ".repeat(9)), run(other_times)]) }
   }
 
   if visit.heard.is_empty() { page.add_runs("  ", [run("You asked nothing.")]) }

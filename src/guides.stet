@@ -7,20 +7,29 @@ pub type Guide = a | b | c | d
 // One of the paths that leave a fork, counted from the top of the signpost.
 pub type Route = Int where 0 <= it < 4
 
-// `rule` is the wording that's posted for the player. wording.stet says what those words mean, and
-// proves that `Pattern.lies` matches them, so a new or reworded rule needs its reading there.
+// `rule` is the wording that's posted for the player, along with `other_times` where it needs that.
+// wording.stet says what those words mean, and proves that `Pattern.lies` matches them, so a new or
+// reworded rule needs its reading there.
 // The patterns are in the order that the traveler meets them.
 pub table Pattern | key: Char | title: Str | rule: Str {
   honest          | 'h'       | "Honest"   | "Never lies."
   liar            | 'l'       | "Liar"     | "Always lies."
-  seesaw          | 's'       | "Seesaw"   | "Lies only in their own 2nd answer, 4th, and so on."
-  wary            | 'w'       | "Wary"     | "Lies only in their own first answer."
-  rival           | 'r'       | "Rival"    | "Lies only right after another guide told the truth."
+  seesaw          | 's'       | "Seesaw"   | "Always lies in their own 2nd answer, 4th and so on."
+  wary            | 'w'       | "Wary"     | "Always lies in their own first answer."
+  rival           | 'r'       | "Rival"    | "Always lies right after another guide was truthful."
   yeasayer        | 'y'       | "Yeasayer" | "Always says Yes, true or not."
-  touchy          | 't'       | "Touchy"   | "Lies only if they also gave the answer just before."
-  fox             | 'f'       | "Fox"      | "Lies unless the question is about another guide."
-  mimic           | 'm'       | "Mimic"    | "Lies only right after another guide told a lie."
+  touchy          | 't'       | "Touchy"   | "Always lies if they also gave the previous answer."
+  fox             | 'f'       | "Fox"      | "Always lies unless asked about another guide."
+  mimic           | 'm'       | "Mimic"    | "Always lies right after another guide told a lie."
   parrot          | 'p'       | "Parrot"   | "Repeats the last Yes or No. Truthful if none yet."
+}
+
+// The second half of each rule that gives only the times when its guide lies.
+pub const other_times = "Tells the truth at all other times."
+
+// Whether `other_times` has to be posted with this pattern's `rule`.
+pub fn Pattern.has_other_times(self) -> Bool {
+  self is :seesaw | :wary | :rival | :touchy | :fox | :mimic
 }
 
 pub type Topic =

@@ -129,6 +129,7 @@ fn Reader.check_record(edit self) {
   for pattern in copy @visit.fork.posted {
     (title, rule) = halves(@next(), " ")
     expect pattern_called(title) == pattern and rule.trim() == pattern.rule
+    if pattern.has_other_times() { expect @next() == "Tells the truth at all other times." }
   }
 
   if @visit.heard.is_empty() { expect @next() == "You asked nothing." }

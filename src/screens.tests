@@ -2,7 +2,7 @@
 import random
 import ./app { App }
 import ./climb { Stage }
-import ./guides { Exchange, World }
+import ./guides { Exchange, Pattern, World }
 import ./model
 import ./places
 import ./player { keys_for, press }
@@ -28,10 +28,20 @@ fn section(screen: Str, title: Str) -> List<Text> {
   below[..end].map(line => squeezed(line.cut_text("│").0)).filter(row => not row.is_empty())
 }
 
+// Each rule that has a second half is starred, and that half is given once below them all.
+fn posted_rows(posted: [Pattern]) -> List<Text> {
+  var rows = posted.map(it => {
+    "{it.key} {it.title}{if it.has_other_times() { "*" } else { "" }} {it.rule}"
+  })
+
+  if posted.any(it => it.has_other_times()) { rows.push("* Tells the truth at all other times.") }
+  rows
+}
+
 fn expect_posted(screen: Str, game: App) {
   fork = game.journey.case.visit.fork
   names = game.journey.names
-  expect section(screen, "Patterns") == fork.posted.map(it => "{it.key} {it.title} {it.rule}")
+  expect section(screen, "Patterns") == posted_rows(fork.posted)
   expect screen.contains("with one left over") == (fork.posted.size > fork.guide_count)
   for guide in fork.guides() { expect screen.contains("{guide.name} {names.guide(guide)}") }
   for route in fork.routes() {

@@ -48,8 +48,8 @@ const to_the_dunes = "ab1\rg2\r "
 
 test "the fork says when the Seesaw always lies, and that they tell the truth otherwise" {
   screen = screen_after(to_the_dunes)
-  expect screen.contains("Always lies in their own 2nd answer, 4th and so on.")
-  expect screen.contains("Tells the truth at all other times.")
+  expect screen.contains("Seesaw*  Always lies in their own 2nd answer, 4th and so on.")
+  expect screen.contains("* Tells the truth at all other times.")
   expect screen.contains("4 questions left")
 }
 

@@ -22,15 +22,31 @@ spec fn called_for(
   match rule {
     "Never lies." => truth
     "Always lies." => lie
-    "Lies only in their own 2nd answer, 4th, and so on." if ordinal % 2 != 0 => truth
-    "Lies only in their own first answer." if ordinal != 1 => truth
-    "Lies only right after another guide told the truth." if not after_another or after_lie => truth
+    "Always lies in their own 2nd answer, 4th and so on." if ordinal % 2 == 0 => lie
+    "Always lies in their own first answer." if ordinal == 1 => lie
+    "Always lies right after another guide was truthful." if after_another and not after_lie => lie
     "Always says Yes, true or not." => true
-    "Lies only if they also gave the answer just before." if not after_self => truth
-    "Lies unless the question is about another guide." if not is_about_guide => lie
-    "Lies only right after another guide told a lie." if not after_another or not after_lie => truth
+    "Always lies if they also gave the previous answer." if after_self => lie
+    "Always lies unless asked about another guide." if not is_about_guide => lie
+    "Always lies right after another guide told a lie." if after_another and after_lie => lie
     "Repeats the last Yes or No. Truthful if none yet." => previous?.said else truth
     else => none
+  }
+}
+
+// The answer that's called for by all the words that are posted for `pattern`.
+spec fn posted_answer(
+  pattern: Pattern,
+  question: Question,
+  truth: Bool,
+  ordinal: Int,
+  previous: LastAnswer?,
+) -> Bool? {
+  if called_for(pattern.rule, question, truth, ordinal, previous) is some(said) { return said }
+  if pattern.has_other_times() and other_times == "Tells the truth at all other times." {
+    truth
+  } else {
+    none
   }
 }
 
@@ -46,7 +62,7 @@ spec fn true_answer(world: World, heard: [Exchange], previous: LastAnswer?, topi
     :would_call_safe(guide, route) => {
       imagined = Question { to: guide, topic: :is_safe(route) }
       ordinal = 1 + answer_count(heard, guide)
-      called_for(world.cast[Int(guide)].rule, imagined, route == world.safe, ordinal, previous)
+      posted_answer(world.cast[Int(guide)], imagined, route == world.safe, ordinal, previous)
         == true
     }
   }
@@ -64,7 +80,7 @@ spec fn worded_answer(world: World, heard: [Exchange], question: Question) -> Bo
   previous = previous_answer(world, heard)
   truth = true_answer(world, heard, previous, question.topic)
   ordinal = 1 + answer_count(heard, question.to)
-  called_for(world.cast[Int(question.to)].rule, question, truth, ordinal, previous)
+  posted_answer(world.cast[Int(question.to)], question, truth, ordinal, previous)
 }
 
 spec fn turn_after(count: Int) -> Turn {
