@@ -76,3 +76,6 @@ test "every secret of a fork is drawn about as often as any other" {
   mean = 1200 / worlds.size
   expect worlds.all(world => mean / 2 <= (counts.get(world) else 0) <= mean * 2)
 }
+
+// Every fork that a stage can post, and some that it passes over as too easy or too hard.
+pub fn possible_forks(stage: Stage) -> List<Fork> { stage.candidates() }

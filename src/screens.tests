@@ -1,7 +1,10 @@
 // The player knows only what's on the screen, so that has to be the fork that's being played.
 import random
-import ./app { App }
+import extra/tui { Frame }
+import ./app { App, Sight }
+import ./board
 import ./climb { Stage }
+import ./fork { Visit }
 import ./guides { Exchange, Pattern, World }
 import ./model
 import ./places
@@ -86,6 +89,32 @@ test "at every fork, the screen has what's posted, each answer and the questions
   }
 
   expect game.journey.case.visit.heard.size == stage.allowance() and secret_of(game) == secret
+}
+
+test "at 80 by 24, whatever is posted can be read whole, with each pattern's marks beside it" {
+  set_time_limit(120s)
+  stage = each(Stage.all)
+  start = app.starting_at(stage, 1).sight()
+  for fork in climb.possible_forks(stage) {
+    secret = model.worlds(fork)[0]
+    heard = model.transcript(secret, fork.questions()[..stage.allowance()])
+    visit = Visit { fork, allowance: stage.allowance(), heard }
+    var sight = Sight { ..start, visit }
+    sight.notebook.move(visit, fork.route_count, 0)
+    for pattern in fork.posted {
+      var frame = Frame.new((80, 24))
+      board.draw(edit frame, sight)
+      screen = frame.text()
+      expect section(screen, "Patterns") == posted_rows(fork.posted)
+      expect section(screen, "Transcript").size == stage.allowance()
+      expect screen.contains("fork {Int(stage) + 1} of 9") and screen.contains("⌂")
+
+      // The cursor is on this pattern's first mark, and there's a gap before the margin.
+      marks = "[·]" + " ·".repeat(fork.guide_count - 1)
+      expect screen.lines().any(line => squeezed(line).ends_with("{pattern.rule} │ {marks}"))
+      sight.notebook.move(visit, 1, 0)
+    }
+  }
 }
 
 test "a wrong turn's whole explanation is shown, by scrolling if the screen is small" {
