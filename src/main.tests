@@ -19,6 +19,13 @@ test "q quits, and the terminal is put back" {
   expect Stdout.out.contains("Patterns")
 }
 
+test "Q quits at once from the opening help page" {
+  run_as_written()
+  Stdin.after(1s, "Q")
+  Stdin.after(2s, "\x03")  // This is only reached if Q did nothing.
+  expect main() == 0 and Stdout.out.contains("ISLAND OF LYING GUIDES")
+}
+
 test "Ctrl-C isn't a success" {
   run_as_written()
   Stdin.after(1s, "\x03")

@@ -147,8 +147,8 @@ test "the help fits on the smallest screen, and leaves the fork as it was" {
   expect screen_after("ab?1x ") == screen_after("ab")
 }
 
-fn has_quit_after(keys: Str) -> Bool {
-  var app = App.new(1), session = ui.Session.new((80, 24))
+fn has_quit_after(keys: Str, size: (Int, Int) = (80, 24)) -> Bool {
+  var app = App.new(1), session = ui.Session.new(size)
   session.send_keys(keys)
   _ = session.render((edit provider) => with ui.View = edit provider { show(edit app) })
   session.has_quit()
@@ -163,6 +163,15 @@ test "q asks first if there's a journey to lose" {
 test "q asks first after a wrong turn at the first fork" {
   expect not has_quit_after("g1\r q")
   expect screen_after("g1\r q").contains("Leave the island?")
+}
+
+test "Q quits a window that's too small" { expect has_quit_after("Q", (60, 20)) }
+
+test "with Caps Lock on, Q asks first, Esc stays, and Q twice quits" {
+  expect screen_after("AB1\rQ").contains("Leave the island?") and not has_quit_after("AB1\rQ")
+  stayed = screen_after("AB1\rQ\x1b[27u")
+  expect stayed.contains("2 questions left") and not stayed.contains("Leave the island?")
+  expect has_quit_after("AB1\rQ\x1b[27uQQ")
 }
 
 test "guessing ends in the dark, and Enter starts another island" {
