@@ -174,6 +174,41 @@ test "with Caps Lock on, Q asks first, Esc stays, and Q twice quits" {
   expect has_quit_after("AB1\rQ\x1b[27uQQ")
 }
 
+// What the player sees after one key, and whether the game has quit.
+fn outcome(take app: App, key: Char, size: (Int, Int)) -> (List<List<tui.Run>>, Bool) {
+  var game = app, session = ui.Session.new(size)
+  session.send_keys("{key}")
+  frame = session.render((edit provider) => with ui.View = edit provider { show(edit game) })
+  (frame.runs(), session.has_quit())
+}
+
+test "on every screen, a capital does just what its small letter does" {
+  set_time_limit(120s)
+  (keys, landmark) = each(
+    ("", "Whom will you ask?"),
+    ("a", "Ask if a path is safe"),
+    ("ab", "or follows a pattern"),
+    ("ab1", "Enter ask"),
+    ("g", "Which path will you take?"),
+    ("g1", "Enter walk"),
+    ("a1\r", "2 questions left"),
+    ("a1\ra1\ra1\rn", "You may have to guess"),
+    ("?", "Show this page."),
+    ("a1\r?", "Show this page."),
+    ("a1\rq", "Leave the island?"),
+    ("a1\r?q", "Leave the island?"),
+    ("g1\r", "A wrong turn"),
+    ("g2\r", "and it's safe"),
+    ("g1\r ".repeat(12), "Your last lantern goes out"),
+  )
+  var app = App.new(1)
+  expect press(edit app, keys).contains(landmark)
+  size = each((80, 24), (60, 20))
+  for letter in "abcdefghijklmnopqrstuvwxyz".bytes {
+    expect outcome(app, Char(letter.upper_ascii()), size) == outcome(app, Char(letter), size)
+  }
+}
+
 test "guessing ends in the dark, and Enter starts another island" {
   var app = App.new(1)
   while app.journey.phase != :stranded { _ = press(edit app, "g1\r ") }
