@@ -33,17 +33,21 @@ pub fn show(edit app: App) {
   })
 
   if ui.is_pressed(:char('?')) { app.is_reading_help = not app.is_reading_help }
-  if ui.is_pressed(:char('q')) {
+  if is_quit_pressed() {
     if app.journey.is_under_way() { app.is_confirming_quit = true } else { ui.quit() }
   }
 
   if app.is_confirming_quit { confirm_quit(edit app) }
 }
 
+fn is_quit_pressed(help: Str = "") -> Bool {
+  ui.is_pressed(:char('q'), help: help) or ui.is_pressed(:char('Q'))
+}
+
 fn confirm_quit(edit app: App) {
   ui.dialog("quit", "Leave the island?", () => {
     ui.text("This journey won't be saved.")
-    if ui.is_pressed(:char('q'), help: "quit") { ui.quit() }
+    if is_quit_pressed(help: "quit") { ui.quit() }
     if ui.is_pressed(:escape, help: "stay") { app.is_confirming_quit = false }
     ui.key_help()
   })
@@ -76,7 +80,7 @@ fn handle_fork_key(edit app: App, event: Event) -> Bool uses nothing {
   app.notice = none
   visit = app.journey.case.visit
   match key {
-    :char('q' | '?') => return false
+    :char('q' | 'Q' | '?') => return false
     :char('n' | 'N') => app.nudge()
     :char(' ') => app.notebook.cycle(visit)
     :char('x' | 'X') => app.notebook.cross_out(visit)
