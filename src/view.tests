@@ -135,6 +135,13 @@ test "following the nudges passes a fork with no star, and the next star can sti
   expect press(edit app, "a1\rb2\rg3\r").contains("earns a star")
 }
 
+test "a nudge costs the star even when the answers have already proved the path" {
+  expect screen_after("ab1\rg2\r").contains("earns a star")
+  nudged = screen_after("ab1\rn\r")
+  expect nudged.contains("You take the Cove, and it's safe.") and nudged.contains("there's no star")
+  expect screen_after("ab1\rn\r ").contains("Stars 0")
+}
+
 test "a nudge admits it when there's no sure way left" {
   spent = "a1\ra1\ra1\r"
   expect screen_after("{spent}n").contains("You may have to guess")
