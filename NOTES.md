@@ -22,6 +22,7 @@ None.
 - A case's one answer is its safe path. Who follows which pattern may stay unknown.
 - The Seesaw, Wary, Rival, Touchy, Fox and Mimic always lie at the stated times, and tell the truth
   at all others. Both halves are posted at the fork, and on the page after a right or wrong turn.
+  At the fork, those patterns are marked with `*`, and share the second half as a footnote.
 - "After someone else has been honest" means the answer just before.
 - The explanation of a wrong turn names the safe path only if the answers proved it.
 - Guides don't answer questions about themselves.

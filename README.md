@@ -21,6 +21,8 @@ It needs a UTF-8 terminal of at least 80 columns by 24 rows.
 | `n` | Get a nudge toward a sure question, and give up this fork's star. |
 | `?`, `q` | Help, and quit. |
 
+Capitals work too, so Caps Lock makes no difference.
+
 Prove a path safe before you take it, and you earn a star. A wrong turn costs one of your three
 lanterns, and is explained from what you heard. Each fork brings a new pattern, and the questions to
 spare run down from two to none.
@@ -29,8 +31,9 @@ spare run down from two to none.
 **Proved**
 - A case has exactly one safe path, and each guide has a different posted pattern. Asking, nudging
   and walking change neither.
-- Every answer is the one that the words of its guide's pattern call for. The proof takes the
-  meaning of each sentence from src/wording.stet, which was written by hand.
+- The words of a guide's pattern, read strictly, leave none of their answers open, and every answer
+  is the one that those words call for. The proof takes the meaning of each sentence from
+  src/wording.stet, which was written by hand. That the words reach the screen is only tested.
 - A question that the fork allows is answered exactly when there's one left, and uses up one. A
   refused question uses up none, and nor does a draft or a nudge.
 - A sure plan, put to the guides one question at a time, is never refused, and leaves exactly one
@@ -71,6 +74,10 @@ spare run down from two to none.
 - The screen shows the posted patterns, the answers and the questions left. For sample cases at
   every stage, other secrets that fit the answers give the same text and styles, and the same
   explanation of a wrong turn.
+- At 80 by 24, any patterns that a fork can post are shown whole, with both halves of each rule and
+  the notebook's marks beside them.
+- A capital does just what its small letter does, `Q` included. It's tested for every letter on each
+  kind of screen, in the dialog and in a window that's too small.
 - The ending is true of the journey, for every mix of crossings and lanterns.
 - The notebook, the help page, and how stars and lanterns are shown.
 
