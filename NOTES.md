@@ -1,7 +1,10 @@
 # Notes
 
 ## Open questions about the spec
-None.
+- Does a journey reach the ship when its ninth path proves safe, or only once that explanation is
+  left? It counts from the walk, so a new journey started in between can't cost me my best one.
+- When saving fails, does `q` always ask, or only during a journey "as today"? It asks unless there's
+  nothing at all to lose: no journey under way or ended, no best journey and no tally.
 
 ## Rules that must always hold
 1. Every fork has exactly one safe path, and it doesn't move while I'm there.
@@ -15,8 +18,12 @@ None.
 6. Until I commit to a path, nothing on the screen gives the secret away except the answers. It's
    enough that tests check that the view gives nothing else away, so long as README.md says so.
 7. I earn a star exactly when my answers left only the path I took and I had no nudge at that case.
-   I lose a lantern exactly when I take a wrong turn.
+   I lose a lantern exactly when I take a wrong turn. Practice earns and costs neither.
 8. `Q` and `q` always do the same thing.
+9. While saving works, stopping and starting again never changes my journey. I get back no question,
+   nudge or lantern, I lose no star, and the safe path doesn't move.
+10. Practice never changes my journey, or tells me anything about its secrets.
+11. A file that can't be read as a save, or that another running game is using, is left untouched.
 
 ## Other rules
 - A case's one answer is its safe path. Who follows which pattern may stay unknown.
@@ -40,5 +47,18 @@ None.
 - A nudge costs the star even when the answers have already proved the path, since working out what
   they prove is the puzzle.
 - The notebook has no effect on the game, and is cleared for each case.
-- Nothing is saved, so `q` asks first from a journey's first question, nudge or walk until its end.
+- A journey is under way from its first question, nudge or walk until its ending is shown.
+- A journey is saved as soon as it starts, so a game that's quit at once still opens at the camp.
+- The notebook's cursor is saved with its marks. A question that was only typed or suggested isn't,
+  and nor is a practice case or its explanation. Tab keeps the journey's half-typed question.
+- A save that failed is tried again after every key. If that works when `q` is pressed, it just quits.
+- A save that's empty, cut short or changed in any way can't be read as a save. If some other file
+  takes the save's place during a game, it's left alone, and the screen says that nothing is saved.
+- With no `--save` and no home folder, the game plays on, and says that it isn't being saved.
+- The island that `--seed` offers at the camp is the next new journey of that run, whether `j` or the
+  ending's Enter starts it. The offer isn't saved.
+- The camp never shows the number of a journey's island, since that would lead to its secrets.
+- Practice cases go on from where the save left them, so neither a restart nor `--seed` deals the
+  same ones again. One may match the journey's case by chance, since avoiding that would be a clue.
+- The help page is the same everywhere, so it speaks of stars and lanterns even during practice.
 - In a window that's too small, the game asks for a larger one, and takes no moves.
