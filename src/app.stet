@@ -1,9 +1,10 @@
 // The state of the interface, and what the player can do to it.
+import ./camp { Camp, Standing }
 import ./debrief
 import ./draft { Draft }
 import ./fork { Visit }
 import ./guides { Route }
-import ./journey { Journey, Progress }
+import ./journey { Journey, Progress, Score }
 import ./notebook { Notebook }
 import ./page { Page }
 import ./solver { Plan }
@@ -15,6 +16,11 @@ pub fn random_seed() -> Int { Random.below(1_000_000) }
 pub type App {
   pub is_reading_help: Bool = false,
   pub is_confirming_quit: Bool = false,
+  pub is_at_camp: Bool = false,
+  pub is_confirming_new_journey: Bool = false,
+  // The island of the next new journey, if that isn't to be random.
+  pub readonly offered_seed: Int? = none,
+  pub readonly best: Score? = none,
   pub readonly journey: Journey,
   pub readonly draft: Draft = :empty,
   // A message that replaces the prompt until the next key.
@@ -23,10 +29,24 @@ pub type App {
   // This takes a search to write, so it's kept and not worked out for each frame.
   pub readonly debrief: Page = Page.new(),
 }
-  claim every pub method except [move_on] { @journey.case.world() == (old @journey.case).world() }
+  claim every pub method except [move_on, start_journey] {
+    @journey.case.world() == (old @journey.case).world()
+  }
 
-  // Putting a question together costs nothing.
-  claim every pub method except [confirm, nudge, move_on] { identical(@journey, old @journey) }
+  // Putting a question together costs nothing, and nor does making camp.
+  claim every pub method except [confirm, nudge, move_on, start_journey] {
+    identical(@journey, old @journey)
+  }
+
+  // The best journey is never forgotten, or replaced by a worse one.
+  claim every pub method except [confirm] { @best == old @best }
+  claim every pub method {
+    if old @best is some(before) {
+      @best is some(after)
+        and after.stars >= before.stars
+        and (after.stars > before.stars or after.lanterns >= before.lanterns)
+    }
+  }
 
 pub fn App.new(seed: Int) -> App { App { journey: Journey.new(seed) } }
 
@@ -50,6 +70,26 @@ pub fn App.sight(self) -> Sight {
     notice: @notice,
     notebook: @notebook,
   }
+}
+
+pub fn App.camp(self) -> Camp {
+  standing: Standing = match @journey.phase {
+    :questioning | :walked(_, _) => :on_the_way
+    :crossed => :crossed
+    :stranded => :stranded
+  }
+
+  Camp { standing, progress: @journey.progress(), best: @best, offered_seed: @offered_seed }
+}
+
+pub fn App.make_camp(edit self) {
+  @is_reading_help = false
+  @is_at_camp = true
+}
+
+// Gives up the journey, and goes to the first fork of a new one.
+pub fn App.start_journey(edit self) {
+  self = App { journey: Journey.new(@offered_seed else random_seed()), best: @best }
 }
 
 pub fn App.choose(edit self, key: Char) { @draft = @draft.after(key, @journey.case.visit) }
@@ -111,6 +151,10 @@ pub fn App.confirm(edit self) {
 
 fn App.walk(edit self, route: Route) {
   @journey.walk(route)
+  if @journey.score() is some(score) and (@best.map(best => score.beats(best)) else true) {
+    @best = score
+  }
+
   visit = @journey.case.visit
   @debrief = if @journey.phase is :walked(_, :safe(cast)) {
     crossing = @journey.crossings[Int(@journey.stage())]

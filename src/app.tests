@@ -10,3 +10,6 @@ pub fn starting_at(stage: Stage, seed: Int) -> App {
 pub fn with_secret(app: App, secret: World, seed: Int) -> App {
   App { ..app, journey: journey.with_secret(app.journey, secret, seed) }
 }
+
+// The same game, whose next new journey is on this island.
+pub fn offering(app: App, seed: Int) -> App { App { ..app, offered_seed: seed } }

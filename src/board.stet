@@ -265,6 +265,9 @@ fn draw_prompt(edit frame: Frame, layout: Layout, sight: Sight) {
   if draft != :empty { others += ink.key("Backspace", "undo") }
   frame.put_row(layout.left + 3, layout.prompt + 2, routes)
   frame.put_row(layout.left + 3, layout.prompt + if routes.is_empty() { 2 } else { 3 }, others)
+
+  // The last row is full, so this key is just above the end of it.
+  frame.put(layout.left + 71, layout.prompt + 3, "Tab camp", faint)
   keys = "Notebook: arrows, Space marks, x crosses   n nudge (no star)   ? help   q quit"
   frame.put(layout.left + 1, layout.prompt + 4, keys, faint)
 }

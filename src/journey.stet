@@ -57,7 +57,7 @@ pub type Journey {
   claim every pub method except [nudge, move_on] { @was_nudged == old @was_nudged }
   claim every pub method except [walk, move_on] { @phase == old @phase }
 
-  // Any move leaves something to lose by quitting, until the journey ends.
+  // Any move leaves something to lose by giving up, until the journey ends.
   claim every pub method {
     @is_under_way()
       or @phase is :crossed | :stranded
@@ -97,7 +97,20 @@ spec fn Journey.is_at_fresh_fork(self, stage: Stage) -> Bool {
 
 pub fn Journey.stars(self) -> Int { @crossings.count(crossing => crossing == :reasoned) }
 
-// Whether quitting now would lose anything.
+// What a journey that reached the ship is ranked by.
+pub data Score { stars: Int, lanterns: Size }
+
+pub fn Score.beats(self, other: Score) -> Bool {
+  (@stars, @lanterns) > (other.stars, other.lanterns)
+}
+
+// It's none until the last fork has been passed.
+pub fn Journey.score(self) -> Score? {
+  if @crossings.size < Stage.all.size { return none }
+  Score { stars: @stars(), lanterns: @lanterns }
+}
+
+// Whether giving up this journey would lose anything.
 pub fn Journey.is_under_way(self) -> Bool {
   match @phase {
     :questioning => {

@@ -132,3 +132,11 @@ test "each try at a fork has the same guides and case, whatever was done before"
     }
   }
 }
+
+// Whether two journeys are alike in every way, down to their secrets and the luck to come.
+pub fn is_same(one: Journey, other: Journey) -> Bool {
+  (one.seed, one.names, one.case, one.phase) == (other.seed, other.names, other.case, other.phase)
+    and (one.lanterns, one.was_nudged) == (other.lanterns, other.was_nudged)
+    and one.crossings == other.crossings
+    and one.rng.stand_in() == other.rng.stand_in()
+}

@@ -2,7 +2,9 @@
 import extra/term_ui as ui
 import extra/tui { Frame }
 import ./app { App }
+import ./case { Case }
 import ./guides { Question }
+import ./solver
 import ./view
 
 // The screen after these keys.
@@ -19,4 +21,26 @@ pub fn keys_for(question: Question) -> Text {
     :follows(other, pattern) => "{question.to.name}{other.name}{pattern.key}\r"
     :would_call_safe(other, route) => "{question.to.name}{other.name}{route + 1}\r"
   }
+}
+
+pub const escape = "\x1b[27u"
+
+// The keys that walk a path that's safe, or one that isn't.
+pub fn keys_to_guess(case: Case, is_right: Bool) -> Text {
+  routes = case.visit.fork.routes().filter(route => (case.walk(route) is :safe(_)) == is_right)
+  "g{routes[0] + 1}\r"
+}
+
+// The keys that prove which path is safe, and walk it.
+pub fn keys_to_prove(case: Case) -> Text {
+  var played = case, keys = ""
+  visit = case.visit
+  var plan = solver.best_plan(visit.fork, visit.heard, visit.questions_left()) else panic("no plan")
+  while copy plan is :ask(question, if_yes, if_no) {
+    played.ask(question)
+    keys.add(keys_for(question))
+    plan = if played.visit.heard.last()?.said == true { if_yes } else { if_no }
+  }
+
+  keys + keys_to_guess(case, true)
 }

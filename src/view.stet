@@ -2,8 +2,8 @@
 part proofs/view
 
 import extra/term_ui as ui
-import extra/tui { Event }
-import ./app { App, random_seed }
+import extra/tui { Event, Run }
+import ./app { App }
 import ./board
 import ./case
 import ./ink
@@ -22,33 +22,81 @@ pub fn show(edit app: App) {
       ui.text(
         "Make the window at least {board.min_columns} by {board.min_rows}, or press q to quit."
       )
-    } else if app.is_reading_help {
-      story.help().show("help", ink.key("Space", "play"))
-      if ui.is_pressed(:char(' ')) or ui.is_pressed(:enter) or ui.is_pressed(:escape) {
-        app.is_reading_help = false
-      }
     } else {
-      show_journey(edit app)
+      show_screen(edit app)
     }
   })
 
   if ui.is_pressed(:char('?')) { app.is_reading_help = not app.is_reading_help }
-  if is_quit_pressed() {
-    if app.journey.is_under_way() { app.is_confirming_quit = true } else { ui.quit() }
-  }
-
+  take_quit_key(edit app)
   if app.is_confirming_quit { confirm_quit(edit app) }
 }
 
-fn is_quit_pressed(help: Str = "") -> Bool {
-  ui.is_pressed(:char('q'), help: help) or ui.is_pressed(:char('Q'))
+fn show_screen(edit app: App) {
+  if app.is_reading_help {
+    show_help(edit app)
+  } else if app.is_at_camp {
+    show_camp(edit app)
+  } else {
+    show_journey(edit app)
+  }
+
+  if ui.is_pressed(:tab) { app.make_camp() }
+}
+
+// A capital counts too.
+fn is_letter_pressed(letter: Char, help: Str = "") -> Bool {
+  ui.is_pressed(:char(letter), help: help) or ui.is_pressed(:char(letter.upper_ascii()))
+}
+
+fn take_quit_key(edit app: App) {
+  if is_letter_pressed('q') {
+    if app.journey.is_under_way() { app.is_confirming_quit = true } else { ui.quit() }
+  }
 }
 
 fn confirm_quit(edit app: App) {
   ui.dialog("quit", "Leave the island?", () => {
     ui.text("This journey won't be saved.")
-    if is_quit_pressed(help: "quit") { ui.quit() }
+    if is_letter_pressed('q', help: "quit") { ui.quit() }
     if ui.is_pressed(:escape, help: "stay") { app.is_confirming_quit = false }
+    ui.key_help()
+  })
+}
+
+// The keys below a page that Tab leaves for the camp.
+fn keys_with_camp(name: Str, meaning: Str) -> List<Run> {
+  ink.key(name, meaning) + ink.key("Tab", "camp")
+}
+
+fn show_help(edit app: App) {
+  story.help().show("help", keys_with_camp("Space", if app.is_at_camp { "back" } else { "play" }))
+  if ui.is_pressed(:char(' ')) or ui.is_pressed(:enter) or ui.is_pressed(:escape) {
+    app.is_reading_help = false
+  }
+}
+
+fn show_camp(edit app: App) {
+  keys = ink.key("Space", "journey") + ink.key("j", "new journey") + ink.key("?", "help")
+  app.camp().page().show("camp", keys)
+  if ui.is_pressed(:char(' ')) { app.is_at_camp = false }
+  if is_letter_pressed('j') {
+    if app.journey.is_under_way() {
+      app.is_confirming_new_journey = true
+    } else {
+      app.start_journey()
+    }
+  }
+
+  if app.is_confirming_new_journey { confirm_new_journey(edit app) }
+}
+
+fn confirm_new_journey(edit app: App) {
+  ui.dialog("new journey", "Start a new journey?", () => {
+    ui.text("The one that's under way will be lost.")
+    if is_letter_pressed('j', help: "start anew") { app.start_journey() }
+    if ui.is_pressed(:escape, help: "keep it") { app.is_confirming_new_journey = false }
+    take_quit_key(edit app)
     ui.key_help()
   })
 }
@@ -61,12 +109,12 @@ fn show_journey(edit app: App) {
     }
     :walked(_, _) => {
       // It's Space and not Enter, so that one Enter too many doesn't skip the explanation.
-      app.debrief.show("debrief", ink.key("Space", "go on"))
+      app.debrief.show("debrief", keys_with_camp("Space", "go on"))
       if ui.is_pressed(:char(' ')) { app.move_on() }
     }
     :crossed | :stranded => {
-      story.ending(app.journey).show("ending", ink.key("Enter", "another island"))
-      if ui.is_pressed(:enter) { app = App.new(random_seed()) }
+      story.ending(app.journey).show("ending", keys_with_camp("Enter", "another island"))
+      if ui.is_pressed(:enter) { app.start_journey() }
     }
   }
 }

@@ -1,4 +1,5 @@
 // A Session runs the view with no terminal.
+import ./app { offering }
 
 fn press(edit app: App, keys: Str, size: (Int, Int) = (80, 24)) -> Text {
   var session = ui.Session.new(size)
@@ -204,11 +205,14 @@ test "on every screen, a capital does just what its small letter does" {
     ("a1\r?", "Show this page."),
     ("a1\rq", "Leave the island?"),
     ("a1\r?q", "Leave the island?"),
+    ("\t", "THE CAMP"),
+    ("a1\r\t", "THE CAMP"),
+    ("a1\r\tj", "Start a new journey?"),
     ("g1\r", "A wrong turn"),
     ("g2\r", "and it's safe"),
-    ("g1\r ".repeat(12), "Your last lantern goes out"),
+    ("g1\r ".repeat(3), "Your last lantern goes out"),
   )
-  var app = App.new(1)
+  var app = offering(App.new(1), 2)  // A random island would differ from one j to the next.
   expect press(edit app, keys).contains(landmark)
   size = each((80, 24), (60, 20))
   for letter in "abcdefghijklmnopqrstuvwxyz".bytes {
@@ -243,6 +247,8 @@ test "no keys can make the game panic, at any size" (
     "n",
     "x",
     "?",
+    "\t",
+    "j",
     " ",
     "\r",
     "n\r",
