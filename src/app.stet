@@ -1,11 +1,10 @@
 // The state of the interface, and what the player can do to it.
 import ./camp { Camp, Standing }
 import ./debrief
-import ./draft { Draft }
+import ./desk { Desk }
 import ./fork { Visit }
 import ./guides { Route }
 import ./journey { Journey, Progress, Score }
-import ./notebook { Notebook }
 import ./page { Page }
 import ./solver { Plan }
 import ./words { Names }
@@ -22,10 +21,7 @@ pub type App {
   pub readonly offered_seed: Int? = none,
   pub readonly best: Score? = none,
   pub readonly journey: Journey,
-  pub readonly draft: Draft = :empty,
-  // A message that replaces the prompt until the next key.
-  pub notice: Text? = none,
-  pub notebook: Notebook = Notebook.new(),
+  pub desk: Desk = Desk.new(),
   // This takes a search to write, so it's kept and not worked out for each frame.
   pub readonly debrief: Page = Page.new(),
 }
@@ -52,23 +48,14 @@ pub fn App.new(seed: Int) -> App { App { journey: Journey.new(seed) } }
 
 // All that a fork's screen is drawn from. It leaves out the case and the seed, since either would
 // lead to the secret.
-pub data Sight {
-  visit: Visit,
-  names: Names,
-  progress: Progress,
-  draft: Draft,
-  notice: Text?,
-  notebook: Notebook,
-}
+pub data Sight { visit: Visit, names: Names, progress: Progress, desk: Desk }
 
 pub fn App.sight(self) -> Sight {
   Sight {
     visit: @journey.case.visit,
     names: @journey.names,
     progress: @journey.progress(),
-    draft: @draft,
-    notice: @notice,
-    notebook: @notebook,
+    desk: @desk,
   }
 }
 
@@ -92,37 +79,27 @@ pub fn App.start_journey(edit self) {
   self = App { journey: Journey.new(@offered_seed else random_seed()), best: @best }
 }
 
-pub fn App.choose(edit self, key: Char) { @draft = @draft.after(key, @journey.case.visit) }
-
-pub fn App.undo(edit self) { @draft = @draft.undone() }
-
-pub fn App.clear(edit self) { @draft = :empty }
-
 // Puts the next step of a sure plan in the draft, for the player to take or leave.
 pub fn App.nudge(edit self) {
   claim @journey.case == old @journey.case
 
   // Whatever it suggests is the first step of a sure plan, and has been paid for.
-  claim if @draft != old @draft or @journey.was_nudged != old @journey.was_nudged {
+  claim if @desk.draft != old @desk.draft or @journey.was_nudged != old @journey.was_nudged {
     @journey.was_nudged and any plan: Plan {
       visit = @journey.case.visit
       plan.is_sure(visit.fork, visit.heard, visit.questions_left()) and match plan {
-        :ask(question, _, _) => @draft == :ready(question)
-        :go(route) => @draft == :facing(route)
+        :ask(question, _, _) => @desk.draft == :ready(question)
+        :go(route) => @desk.draft == :facing(route)
       }
     }
   }
 
-  match @journey.nudge() {
-    some(:ask(question, _, _)) => @draft = :ready(question)
-    some(:go(route)) => @draft = :facing(route)
-    none => @notice = "From here, no questioning is sure to settle it. You may have to guess."
-  }
+  @desk.suggest(@journey.nudge())
 }
 
 pub fn App.confirm(edit self) {
   spec before = old @journey.case.visit.heard
-  claim match old @draft {
+  claim match old @desk.draft {
     :ready(question) => {
       heard = @journey.case.visit.heard
       heard.size == before.size + 1
@@ -134,19 +111,19 @@ pub fn App.confirm(edit self) {
   }
 
   // A wrong turn is explained from this fork's transcript and the path taken, and nothing else.
-  claim if old @draft is :facing(route) and @journey.phase is :walked(_, :wrong) {
+  claim if old @desk.draft is :facing(route) and @journey.phase is :walked(_, :wrong) {
     if debrief.wrong_turn(@journey.case.visit, @journey.names, route) returns page {
       identical(@debrief, page)
     }
   }
 
-  match @draft {
+  match @desk.draft {
     :ready(question) => @journey.ask(question) catch _ { panic("a draft can always be asked") }
     :facing(route) => @walk(route)
     :empty | :addressed(_) | :about(_, _) | :leaving => return
   }
 
-  @draft = :empty
+  @desk.clear()
 }
 
 fn App.walk(edit self, route: Route) {
@@ -166,5 +143,5 @@ fn App.walk(edit self, route: Route) {
 
 pub fn App.move_on(edit self) {
   @journey.move_on()
-  @notebook = Notebook.new()
+  @desk = Desk.new()
 }

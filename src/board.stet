@@ -65,12 +65,12 @@ pub fn draw(edit frame: Frame, sight: Sight) {
   names = sight.names
   layout = lay_out(frame, visit)
   island.draw(edit frame, sight.progress, layout.left, layout.right - layout.left, layout.horizon)
-  draw_guides(edit frame, layout, visit, names, sight.draft)
-  frame.put_row(layout.left + 1, layout.scene + 4, speech(visit, names, sight.draft))
-  draw_signpost(edit frame, layout, visit, names, sight.draft)
+  draw_guides(edit frame, layout, visit, names, sight.desk.draft)
+  frame.put_row(layout.left + 1, layout.scene + 4, speech(visit, names, sight.desk.draft))
+  draw_signpost(edit frame, layout, visit, names, sight.desk.draft)
   draw_posted(edit frame, layout, visit)
   draw_transcript(edit frame, layout, visit, names)
-  draw_notebook(edit frame, layout, visit, sight.notebook)
+  draw_notebook(edit frame, layout, visit, sight.desk.notebook)
   draw_prompt(edit frame, layout, sight)
 }
 
@@ -243,13 +243,13 @@ fn option(names: Names, choice: Choice) -> List<Run> {
 fn draw_prompt(edit frame: Frame, layout: Layout, sight: Sight) {
   visit = sight.visit
   names = sight.names
-  draft = sight.draft
+  draft = sight.desk.draft
   draw_heading(edit frame, layout, layout.prompt, [])
   frame.put(layout.margin, layout.prompt, "┴", faint)
   frame.put(
     layout.left + 1,
     layout.prompt + 1,
-    sight.notice else prompt(visit, names, draft),
+    sight.desk.notice else prompt(visit, names, draft),
     strong,
   )
 

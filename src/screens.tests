@@ -100,7 +100,7 @@ test "at 80 by 24, whatever is posted can be read whole, with each pattern's mar
     heard = model.transcript(secret, fork.questions()[..stage.allowance()])
     visit = Visit { fork, allowance: stage.allowance(), heard }
     var sight = Sight { ..start, visit }
-    sight.notebook.move(visit, fork.route_count, 0)
+    sight.desk.notebook.move(visit, fork.route_count, 0)
     for pattern in fork.posted {
       var frame = Frame.new((80, 24))
       board.draw(edit frame, sight)
@@ -112,7 +112,7 @@ test "at 80 by 24, whatever is posted can be read whole, with each pattern's mar
       // The cursor is on this pattern's first mark, and there's a gap before the margin.
       marks = "[·]" + " ·".repeat(fork.guide_count - 1)
       expect screen.lines().any(line => squeezed(line).ends_with("{pattern.rule} │ {marks}"))
-      sight.notebook.move(visit, 1, 0)
+      sight.desk.notebook.move(visit, 1, 0)
     }
   }
 }

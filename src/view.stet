@@ -2,10 +2,12 @@
 part proofs/view
 
 import extra/term_ui as ui
-import extra/tui { Event, Run }
+import extra/tui { Event, Key, Run }
 import ./app { App }
 import ./board
 import ./case
+import ./desk { Desk }
+import ./fork { Visit }
 import ./ink
 import ./journey
 import ./story
@@ -125,21 +127,28 @@ fn take_fork_keys(edit app: App) { ui.on_event(event => handle_fork_key(edit app
 // Returns false for a key that's left to the rest of the view.
 fn handle_fork_key(edit app: App, event: Event) -> Bool uses nothing {
   :key(key, :plain | :shift) = event else return false
-  app.notice = none
-  visit = app.journey.case.visit
+  app.desk.notice = none
+  match key {
+    :char('n' | 'N') => app.nudge()
+    :enter => app.confirm()
+    else => return handle_desk_key(edit app.desk, app.journey.case.visit, key)
+  }
+
+  true
+}
+
+fn handle_desk_key(edit desk: Desk, visit: Visit, key: Key) -> Bool {
   match key {
     :char('q' | 'Q' | '?') => return false
-    :char('n' | 'N') => app.nudge()
-    :char(' ') => app.notebook.cycle(visit)
-    :char('x' | 'X') => app.notebook.cross_out(visit)
-    :up => app.notebook.move(visit, -1, 0)
-    :down => app.notebook.move(visit, 1, 0)
-    :left => app.notebook.move(visit, 0, -1)
-    :right => app.notebook.move(visit, 0, 1)
-    :char(letter) => app.choose(letter.lower_ascii())
-    :enter => app.confirm()
-    :backspace => app.undo()
-    :escape => app.clear()
+    :char(' ') => desk.notebook.cycle(visit)
+    :char('x' | 'X') => desk.notebook.cross_out(visit)
+    :up => desk.notebook.move(visit, -1, 0)
+    :down => desk.notebook.move(visit, 1, 0)
+    :left => desk.notebook.move(visit, 0, -1)
+    :right => desk.notebook.move(visit, 0, 1)
+    :char(letter) => desk.choose(letter.lower_ascii(), visit)
+    :backspace => desk.undo()
+    :escape => desk.clear()
     else => return false
   }
 

@@ -12,9 +12,7 @@ spec fn are_twins(one: App, other: App) -> Bool {
     and one.journey.was_nudged == other.journey.was_nudged
     and one.is_reading_help == other.is_reading_help
     and one.is_confirming_quit == other.is_confirming_quit
-    and one.draft == other.draft
-    and one.notice == other.notice
-    and identical(one.notebook, other.notebook)
+    and identical(one.desk, other.desk)
 }
 
 pub proof fn twins_look_alike(one: App, other: App) {
@@ -27,7 +25,7 @@ pub fn keys_keep_the_secret(edit one: App, edit other: App, event: Event) -> Pro
   proved require are_twins(one, other)
   claim result
 
-  is_walking = one.draft is :facing(_) and event is :key(:enter, _)
+  is_walking = one.desk.draft is :facing(_) and event is :key(:enter, _)
   asked = one.journey.case.visit.heard.size
   is_handled_alike = handle_fork_key(edit one, event) == handle_fork_key(edit other, event)
   answers_differ = one.journey.case.visit.heard.get(asked) is some(first)
