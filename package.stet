@@ -6,11 +6,11 @@ limits src/main.stet
 
   // Each of these could tell a case's secret, if it were tried on a copy or compared with a guess.
   only src/climb may use src/case.Case.checked
-  only src/journey may use src/case.Case.ask, src/case.Case.walk, src/climb.Stage.generate
+  only src/journey, src/practice may use src/case.Case.ask, src/case.Case.walk, src/climb.Stage.generate
   only src/app may use src/journey.Journey.new, src/journey.Journey.ask, src/journey.Journey.walk
   only src/view may use src/app.App.confirm
   only src/case may use src/case.Case.follow
 
   // A plan reaches the player only as a nudge, which has its price, or after the fork.
-  only src/climb, src/journey, src/explain may use src/solver.best_plan
+  only src/climb, src/journey, src/practice, src/explain may use src/solver.best_plan
   only src/debrief may use src/explain.stet

@@ -8,11 +8,25 @@ import ./page { Page }
 import ./places
 import ./words { Names }
 
+// Practice has no stars to win or lanterns to lose.
+pub type Stakes = journey | practice
+
+table reward(stakes: Stakes, crossing: Crossing) -> Str {
+  :journey  | :reasoned => "★ Your answers proved it, and that earns a star."
+  :journey  | :nudged   => "Your answers proved it. You had a nudge, so there's no star."
+  :journey  | :lucky    => "That was luck, so there's no star."
+  :practice | :reasoned => "Your answers proved it, and that goes in your tally."
+  :practice | :nudged   => "Your answers settled it. You had a nudge, so it doesn't count as proved."
+  :practice | :lucky    => "That was luck, so it doesn't count as proved."
+}
+
 // This isn't given the secret, so it says the same in every world that fits the answers.
-pub fn wrong_turn(visit: Visit, names: Names, taken: Route) -> Page {
+pub fn wrong_turn(visit: Visit, names: Names, taken: Route, stakes: Stakes = :journey) -> Page {
   var page = Page.new()
   page.add("A wrong turn: {names.route(taken)} was not the way.", bad)
-  page.add(places.place(names.stage).mishap + " You lose a lantern.")
+  page.add(
+    places.place(names.stage).mishap + if stakes == :journey { " You lose a lantern." } else { "" }
+  )
   page.begin(verdict(visit, names, taken), strong)
   add_hindsight(edit page, visit, names)
   add_record(edit page, visit, names)
@@ -30,14 +44,15 @@ pub fn right_turn(
   taken: Route,
   cast: [Pattern; 4],
   crossing: Crossing,
+  stakes: Stakes = :journey,
 ) -> Page {
   var page = Page.new()
   page.add("You take {names.route(taken)}, and it's safe.", good)
   match crossing {
-    :reasoned => page.add("★ Your answers proved it, and that earns a star.", ink.gold)
-    :nudged => page.add("Your answers proved it. You had a nudge, so there's no star.")
+    :reasoned => page.add(reward(stakes, crossing), ink.gold)
+    :nudged => page.add(reward(stakes, crossing))
     :lucky => {
-      page.add("That was luck, so there's no star. {what_fitted(visit, names)}")
+      page.add("{reward(stakes, crossing)} {what_fitted(visit, names)}")
       add_hindsight(edit page, visit, names)
     }
   }

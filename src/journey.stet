@@ -13,6 +13,12 @@ pub const max_lanterns = 3
 // How a fork was passed. Only `reasoned` earns a star.
 pub type Crossing = reasoned | nudged | lucky
 
+// How a fork is passed by someone who takes its safe path.
+pub fn crossing(visit: Visit, safe: Route, was_nudged: Bool) -> Crossing {
+  is_certain = visit.fork.open_routes(visit.heard) == [safe]
+  if not is_certain { :lucky } else if was_nudged { :nudged } else { :reasoned }
+}
+
 pub type Phase = questioning | walked(Route, Outcome) | crossed | stranded
 
 pub type Journey {
@@ -95,7 +101,7 @@ spec fn Journey.is_at_fresh_fork(self, stage: Stage) -> Bool {
     and not @was_nudged
 }
 
-pub fn Journey.stars(self) -> Int { @crossings.count(crossing => crossing == :reasoned) }
+pub fn Journey.stars(self) -> Int { @crossings.count(how => how == :reasoned) }
 
 // What a journey that reached the ship is ranked by.
 pub data Score { stars: Int, lanterns: Size }
@@ -174,8 +180,7 @@ pub fn Journey.walk(edit self, route: Route) {
   if outcome is :wrong {
     @lanterns -= 1
   } else {
-    is_certain = @case.visit.fork.open_routes(@case.visit.heard) == [route]
-    @crossings.push(if not is_certain { :lucky } else if @was_nudged { :nudged } else { :reasoned })
+    @crossings.push(crossing(@case.visit, route, @was_nudged))
   }
 }
 

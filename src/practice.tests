@@ -1,0 +1,71 @@
+import ./journey { Journey }
+import ./player { keys_to_guess, keys_to_prove }
+
+fn Practice.case(self) -> Case { @drill?.case else panic("no case is dealt") }
+
+fn Practice.explanation(self) -> Text { (@drill?.debrief else panic("no path was walked")).text() }
+
+fn Practice.type_keys(edit self, keys: Str) {
+  for key in keys.chars {
+    match key {
+      'n' => @nudge()
+      '\r' => @confirm()
+      else => @desk.choose(key, @case().visit)
+    }
+  }
+}
+
+fn dealt(stage: Stage, seed: Int) -> Practice {
+  var practice = Practice.new(seed)
+  practice.deal(stage)
+  practice
+}
+
+test "a case is tried once, from its first question, nudge or walk, and stays so when it's left" {
+  (keys, tried) =
+    each(("", 0), ("a\r", 0), ("g1", 0), ("a1\r", 1), ("n", 1), ("g1\r", 1), ("nn\ra1\rg1\r", 1))
+  var practice = dealt(:dunes, 1)
+  practice.type_keys(keys)
+  practice.leave()
+  practice.deal(:dunes)
+  for stage in Stage.all {
+    expect practice.tallies[Int(stage)] == Tally { tried: if stage == :dunes { tried } else { 0 } }
+  }
+}
+
+test "only what would earn a star is proved, and no explanation speaks of stars or lanterns" {
+  set_time_limit(120s)
+  stage = each(Stage.all)
+  start = dealt(stage, 1)
+  proof_keys = keys_to_prove(start.case())
+  questions = proof_keys[..proof_keys.size - "g1\r".size]
+  endings: List<(Text, Size, Text)> = [
+    (proof_keys, 1, "Your answers proved it, and that goes in your tally."),
+    ("{questions}n\r", 0, "You had a nudge, so it doesn't count as proved."),
+    (keys_to_guess(start.case(), true), 0, "That was luck, so it doesn't count as proved."),
+    ("{questions}{keys_to_guess(start.case(), false)}", 0, "The answers had settled it"),
+  ]
+  for (keys, proved, remark) in endings {
+    var practice = copy start
+    practice.type_keys(keys)
+    text = practice.explanation()
+    expect practice.tallies[Int(stage)] == Tally { tried: 1, proved } and text.contains(remark)
+    expect not ["star", "★", "lantern"].any(word => text.lower_ascii().contains(word))
+  }
+}
+
+test "a seed repeats its practice cases, and they match its journey's no more than chance would" {
+  var matches = Map<Int, Int>()
+  for seed in 0..400 {
+    var practice = Practice.new(seed), again = Practice.new(seed)
+    for deal in 0..3 {
+      practice.deal(:landing)
+      again.deal(:landing)
+      expect practice.case() == again.case()
+      if practice.case() == Journey.new(seed).case { matches.increment(deal) }
+    }
+  }
+
+  // The first fork has four secrets. Avoiding the journey's would give it away as well.
+  expect matches.size == 3 and matches.all((_, count) => 70 <= count <= 130)
+}
