@@ -8,7 +8,7 @@ limits src/main.stet
   only src/climb may use src/case.Case.checked
   only src/journey, src/practice may use src/case.Case.ask, src/case.Case.walk, src/climb.Stage.generate
   only src/app may use src/journey.Journey.new, src/journey.Journey.ask, src/journey.Journey.walk
-  only src/view may use src/app.App.confirm
+  only src/view may use src/app.App.confirm, src/practice.Practice.confirm
   only src/case may use src/case.Case.follow
 
   // A plan reaches the player only as a nudge, which has its price, or after the fork.

@@ -1,13 +1,12 @@
 // The state of the interface, and what the player can do to it.
 import ./camp { Camp, Standing }
 import ./debrief
-import ./desk { Desk }
-import ./fork { Visit }
+import ./desk { Desk, Sight }
 import ./guides { Route }
-import ./journey { Journey, Progress, Score }
+import ./journey { Journey, Score }
 import ./page { Page }
+import ./practice { Practice }
 import ./solver { Plan }
-import ./words { Names }
 
 // A seed that's picked at random is short enough to pass on to a friend.
 pub fn random_seed() -> Int { Random.below(1_000_000) }
@@ -20,6 +19,8 @@ pub type App {
   // The island of the next new journey, if that isn't to be random.
   pub readonly offered_seed: Int? = none,
   pub readonly best: Score? = none,
+  // It's done at the camp, and only the camp's screen shows it.
+  pub practice: Practice,
   pub readonly journey: Journey,
   pub desk: Desk = Desk.new(),
   // This takes a search to write, so it's kept and not worked out for each frame.
@@ -44,11 +45,9 @@ pub type App {
     }
   }
 
-pub fn App.new(seed: Int) -> App { App { journey: Journey.new(seed) } }
-
-// All that a fork's screen is drawn from. It leaves out the case and the seed, since either would
-// lead to the secret.
-pub data Sight { visit: Visit, names: Names, progress: Progress, desk: Desk }
+pub fn App.new(seed: Int) -> App {
+  App { journey: Journey.new(seed), practice: Practice.new(seed) }
+}
 
 pub fn App.sight(self) -> Sight {
   Sight {
@@ -66,17 +65,25 @@ pub fn App.camp(self) -> Camp {
     :stranded => :stranded
   }
 
-  Camp { standing, progress: @journey.progress(), best: @best, offered_seed: @offered_seed }
+  Camp {
+    standing,
+    progress: @journey.progress(),
+    best: @best,
+    tallies: @practice.tallies,
+    offered_seed: @offered_seed,
+  }
 }
 
 pub fn App.make_camp(edit self) {
   @is_reading_help = false
   @is_at_camp = true
+  @practice.leave()
 }
 
 // Gives up the journey, and goes to the first fork of a new one.
 pub fn App.start_journey(edit self) {
-  self = App { journey: Journey.new(@offered_seed else random_seed()), best: @best }
+  journey = Journey.new(@offered_seed else random_seed())
+  self = App { journey, best: @best, practice: @practice }
 }
 
 // Puts the next step of a sure plan in the draft, for the player to take or leave.

@@ -3,7 +3,7 @@ import ./guides { World }
 import ./journey
 
 pub fn starting_at(stage: Stage, seed: Int) -> App {
-  App { journey: journey.starting_at(stage, seed) }
+  App { journey: journey.starting_at(stage, seed), practice: Practice.new(seed) }
 }
 
 // The game as it would be on another island, which has looked the same so far.

@@ -1,7 +1,7 @@
 // Draws a fork: the guides, the signpost, the posted patterns, the transcript, the notebook and the
 // question that's being put together.
 import extra/tui { Frame, Run, Style }
-import ./app { Sight }
+import ./desk { Sight }
 import ./draft { Choice, Draft }
 import ./fork { Visit }
 import ./guides { Guide, other_times }
@@ -64,7 +64,8 @@ pub fn draw(edit frame: Frame, sight: Sight) {
   visit = sight.visit
   names = sight.names
   layout = lay_out(frame, visit)
-  island.draw(edit frame, sight.progress, layout.left, layout.right - layout.left, layout.horizon)
+  width = layout.right - layout.left
+  island.draw(edit frame, names.stage, sight.progress, layout.left, width, layout.horizon)
   draw_guides(edit frame, layout, visit, names, sight.desk.draft)
   frame.put_row(layout.left + 1, layout.scene + 4, speech(visit, names, sight.desk.draft))
   draw_signpost(edit frame, layout, visit, names, sight.desk.draft)
@@ -268,6 +269,7 @@ fn draw_prompt(edit frame: Frame, layout: Layout, sight: Sight) {
 
   // The last row is full, so this key is just above the end of it.
   frame.put(layout.left + 71, layout.prompt + 3, "Tab camp", faint)
-  keys = "Notebook: arrows, Space marks, x crosses   n nudge (no star)   ? help   q quit"
+  price = if sight.progress is none { "unproved" } else { "no star" }
+  keys = "Notebook: arrows, Space marks, x crosses   n nudge ({price})   ? help   q quit"
   frame.put(layout.left + 1, layout.prompt + 4, keys, faint)
 }

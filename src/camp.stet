@@ -1,15 +1,23 @@
-// The camp, where a journey can be left. It's given neither a case nor a journey's seed.
+// The camp, where a journey can be left for practice. It's given neither a case nor a journey's
+// seed.
 import ./climb { Stage }
-import ./ink { gold, run, strong }
+import ./ink { faint, gold, plain, run, strong }
 import ./journey { Progress, Score }
 import ./page { Page }
 import ./places
+import ./practice { Tallies }
 
 // Where the journey has got to, or how it ended.
 pub type Standing = on_the_way | crossed | stranded
 
 // All that the camp is drawn from. `offered_seed` is an island that the player asked for by number.
-pub data Camp { standing: Standing, progress: Progress, best: Score?, offered_seed: Int? }
+pub data Camp {
+  standing: Standing,
+  progress: Progress,
+  best: Score?,
+  tallies: Tallies,
+  offered_seed: Int?,
+}
 
 pub fn Camp.page(self) -> Page {
   var page = Page.new()
@@ -19,6 +27,17 @@ pub fn Camp.page(self) -> Page {
   best = @best.map(score => describe(score)) else "None has reached the ship yet."
   page.add_runs("Best journey  ", [run(best)])
   if @offered_seed is some(seed) { page.begin("j will start island {seed}.", gold) }
+  page.begin("Practice any fork, with nothing at stake")
+  for at, stage in Stage.all {
+    tally = @tallies[at]
+    page.add_runs("  ", [
+      run("{at + 1} ", gold),
+      run(places.place(stage).title.pad_end(20), strong),
+      run(stage.debut.title.pad_end(11)),
+      run("proved {tally.proved} of {tally.tried}", if tally.tried == 0 { faint } else { plain }),
+    ])
+  }
+
   page
 }
 

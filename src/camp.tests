@@ -1,4 +1,5 @@
 import ./app { App }
+import ./case { Case }
 import ./journey
 import ./player { escape, keys_to_guess, keys_to_prove }
 
@@ -73,4 +74,79 @@ test "a journey is the best one from its last step, and outlasts a new journey" 
 
   camp = press(edit game, "\t")
   expect camp.contains("fork 1 of 9") and camp.contains("Best journey  9 stars and 2 lanterns")
+}
+
+fn practice_case(game: App) -> Case { game.practice.drill?.case else panic("no case is dealt") }
+
+fn speaks_of_stakes(screen: Str) -> Bool {
+  ["star", "lantern", "★", "☆"].any(word => screen.lower_ascii().contains(word))
+}
+
+test "the camp lists each fork's place, new pattern and tally, and all of it fits" {
+  var game = app.offering(App.new(1), Int.min_value())
+  screen = press(edit game, "\t2a1\r\t2n\t")
+  rows = screen.lines().map(line => line.words().map(word => "{word}").join(" "))
+  expect rows.filter(row => row.contains("proved")) == [
+    "1 The Landing Liar proved 0 of 0",
+    "2 The Singing Dunes Seesaw proved 0 of 2",
+    "3 The Mangroves Wary proved 0 of 0",
+    "4 The Green Dark Rival proved 0 of 0",
+    "5 Thunder Falls Yeasayer proved 0 of 0",
+    "6 The Toppled City Touchy proved 0 of 0",
+    "7 The Crater Fox proved 0 of 0",
+    "8 Cloud Ridge Mimic proved 0 of 0",
+    "9 The Harbor Cliffs Parrot proved 0 of 0",
+  ]
+  expect rows[23] == "Space journey j new journey 1-9 practice ? help ↑↓ scroll q quit"
+}
+
+test "each digit deals a case of its fork, with the journey's allowance and no word of stakes" {
+  set_time_limit(120s)
+  stage = each(Stage.all)
+  number = Int(stage) + 1
+  var game = App.new(1)
+  screen = press(edit game, "ab1\rg2\r \t{number}")
+  heading = screen.lines()[0].trim()
+  expect heading.contains("fork {number} of 9") and heading.ends_with("Practice")
+  expect screen.contains(stage.debut.rule) and screen.contains("{stage.allowance()} questions left")
+  expect screen.contains("Tab camp") and screen.contains("q quit") and not speaks_of_stakes(screen)
+  expect press(edit game, "x").contains("[✗]unsafe")
+
+  proved = press(edit game, keys_to_prove(practice_case(game)))
+  expect proved.contains("goes in your tally") and not speaks_of_stakes(proved)
+  next = press(edit game, " ")
+  expect next.contains("fork {number} of 9") and not next.contains("✗")
+  expect press(edit game, "\t").contains("{stage.debut.title.pad_end(11)}proved 1 of 1")
+}
+
+test "wrong turns never end practice, and the help leads back to the case" {
+  var game = App.new(1)
+  _ = press(edit game, "\t1")
+  for _ in 0..5 {
+    expect press(edit game, keys_to_guess(practice_case(game), false)).contains("A wrong turn")
+    screen = press(edit game, " ")
+    expect screen.contains("Practice") and press(edit game, "? ") == screen
+  }
+
+  expect press(edit game, "?\t").contains("proved 0 of 5")
+}
+
+test "practice leaves the journey alone, and looks the same whatever the journey's secret is" (
+  presses: List<u8>,
+) {
+  set_time_limit(120s)
+  var game = App.new(1)
+  fork = press(edit game, "a1\rx\x1b[Bab")
+  before = game.journey
+  visit = before.case.visit
+  other = visit.fork.worlds_fitting(visit.heard).first_where(world => world.safe == 0)
+  var twin = app.with_secret(game, other else panic("either path could be safe"), 2)
+
+  // Space isn't pressed at the camp, where it would return to the journey.
+  keys = ["\t1", "\t2", "\t3", "a1\r", "ab2\r", "n", "n\r", "g1\r", "g2\r", "x", " ", "??", "b"]
+  for key in ["\t1"] + presses.first_items(30).map(index => keys[index % keys.size]) {
+    expect player.press(edit game, key).runs() == player.press(edit twin, key).runs()
+  }
+
+  expect press(edit game, "\t ") == fork and journey.is_same(game.journey, before)
 }

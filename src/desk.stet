@@ -1,8 +1,10 @@
 // What the player has in hand at one case. Nothing that's done here is a move.
 import ./draft { Draft }
 import ./fork { Visit }
+import ./journey { Progress }
 import ./notebook { Notebook }
 import ./solver { Plan }
+import ./words { Names }
 
 pub type Desk {
   pub readonly draft: Draft = :empty,
@@ -27,3 +29,7 @@ pub fn Desk.suggest(edit self, plan: Plan?) {
     none => @notice = "From here, no questioning is sure to settle it. You may have to guess."
   }
 }
+
+// All that a fork's screen is drawn from. It leaves out the case and the seed, since either would
+// lead to the secret. A practice case has no `progress`.
+pub data Sight { visit: Visit, names: Names, progress: Progress?, desk: Desk }

@@ -31,27 +31,30 @@ fn Span.center(self, stage: Stage) -> Int { @shore + Int(stage) * @stage_width +
 
 fn Span.far_shore(self) -> Int { @shore + Stage.all.size * @stage_width }
 
-// Fills the first `rows` rows, of which there have to be at least two.
-pub fn draw(edit frame: Frame, progress: Progress, left: Int, width: Int, rows: Int) {
-  draw_title(edit frame, progress, left, width)
+// Fills the first `rows` rows, of which there have to be at least two. Practice has no `progress`.
+pub fn draw(edit frame: Frame, here: Stage, progress: Progress?, left: Int, width: Int, rows: Int) {
+  draw_title(edit frame, here, progress, left, width)
   stage_width = (width - 2 * sea_width) / Stage.all.size
   span = Span { shore: left + (width - stage_width * Stage.all.size) / 2, stage_width }
-  draw_hills(edit frame, progress, span, rows - 2, min(rows - 2, max_hill_rows))
-  draw_trail(edit frame, progress, span, rows - 1)
+  draw_hills(edit frame, here, span, rows - 2, min(rows - 2, max_hill_rows))
+  draw_trail(edit frame, here, progress?.crossings else [], span, rows - 1)
 }
 
-fn draw_title(edit frame: Frame, progress: Progress, left: Int, width: Int) {
-  stage = progress.stage
+fn draw_title(edit frame: Frame, stage: Stage, progress: Progress?, left: Int, width: Int) {
   title = run(places.place(stage).title, strong)
   frame.put_row(left + 1, 0, [title, run("  fork {Int(stage) + 1} of {Stage.all.size}", faint)])
-  status: List<Run> = [
+  status = progress.map(it => stars_and_lanterns(it)) else [run("Practice", gold)]
+  frame.put_row(left + width - 1 - tui.row_width(status), 0, status)
+}
+
+fn stars_and_lanterns(progress: Progress) -> List<Run> {
+  [
     run("Stars ", faint),
     run("{progress.stars}", gold),
     run("   Lanterns ", faint),
     run("●".repeat(progress.lanterns), gold),
     run("○".repeat(max_lanterns - progress.lanterns), faint),
   ]
-  frame.put_row(left + width - 1 - tui.row_width(status), 0, status)
 }
 
 // The ground slopes evenly from the middle of one stage to the next, and ends in a cliff.
@@ -64,7 +67,7 @@ fn elevation_at(span: Span, column: Int) -> Int {
   low + (high - low) * along / span.stage_width
 }
 
-fn draw_hills(edit frame: Frame, progress: Progress, span: Span, base: Int, rows: Int) {
+fn draw_hills(edit frame: Frame, here: Stage, span: Span, base: Int, rows: Int) {
   if rows < 1 { return }
   blocks = "▁▂▃▄▅▆▇█".char_list()
   frame.put(0, base, "~".repeat(frame.columns), sea)
@@ -84,7 +87,7 @@ fn draw_hills(edit frame: Frame, progress: Progress, span: Span, base: Int, rows
 
     if not has_sky { continue }
     growth = land.growth.char_list()
-    if column == span.center(progress.stage) {
+    if column == span.center(here) {
       frame.put(column, base - height, "@", strong)
     } else if (eighths - 1) % 8 >= 3 {
       // Anything on a thinner block would seem to float.
@@ -102,13 +105,13 @@ table milestone(crossing: Crossing) -> (Str, Style) {
   :lucky    => ("●", ink.plain)
 }
 
-fn draw_trail(edit frame: Frame, progress: Progress, span: Span, row: Int) {
+fn draw_trail(edit frame: Frame, here: Stage, crossings: [Crossing], span: Span, row: Int) {
   for stage in Stage.all {
     column = span.center(stage)
-    crossing = progress.crossings.get(Int(stage))
+    crossing = crossings.get(Int(stage))
     (mark, style) = if crossing is some(how) {
       milestone(how)
-    } else if stage == progress.stage {
+    } else if stage == here {
       ("@", strong)
     } else {
       ("○", faint)

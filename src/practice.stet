@@ -3,7 +3,7 @@ import random { Rng }
 import ./case { Case }
 import ./climb { Stage }
 import ./debrief
-import ./desk { Desk }
+import ./desk { Desk, Sight }
 import ./guides { Route }
 import ./journey
 import ./page { Page }
@@ -27,6 +27,10 @@ pub type Drill {
 
 fn Drill.is_tried(self) -> Bool {
   @was_nudged or not @case.visit.heard.is_empty() or @debrief is not none
+}
+
+pub fn Drill.sight(self, desk: Desk) -> Sight {
+  Sight { visit: @case.visit, names: @names, progress: none, desk }
 }
 
 pub type Practice {

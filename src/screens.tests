@@ -1,9 +1,10 @@
 // The player knows only what's on the screen, so that has to be the fork that's being played.
 import random
 import extra/tui { Frame }
-import ./app { App, Sight }
+import ./app { App }
 import ./board
 import ./climb { Stage }
+import ./desk { Sight }
 import ./fork { Visit }
 import ./guides { Exchange, Pattern, World }
 import ./model

@@ -30,7 +30,7 @@ pub fn help() -> Page {
   add_keys(edit page, "Backspace Esc", "Take back the last key, or all of them.")
   add_keys(edit page, "Arrows Space x", "Move in the notebook, change a mark, or cross out.")
   add_keys(edit page, "n", "Get a nudge toward a sure question, and give up the star.")
-  add_keys(edit page, "Tab", "Go to the camp, which costs nothing.")
+  add_keys(edit page, "Tab", "Go to the camp, to practice any fork. It costs nothing.")
   add_keys(edit page, "?", "Show this page.")
   page
 }

@@ -6,18 +6,23 @@ import extra/tui { Event, Key, Run }
 import ./app { App }
 import ./board
 import ./case
+import ./climb { Stage }
 import ./desk { Desk }
 import ./fork { Visit }
 import ./ink
 import ./journey
+import ./practice { Practice }
 import ./story
 
 // This runs again after every key, so the state changes only inside a handler.
 pub fn show(edit app: App) {
   // A question is put, a path tried or a nudge given only in answer to a key that was pressed.
-  claim never uses case.Case.ask except [take_fork_keys]
-  claim never uses case.Case.walk except [take_fork_keys]
+  claim never uses case.Case.ask except [take_fork_keys, take_practice_keys]
+  claim never uses case.Case.walk except [take_fork_keys, take_practice_keys]
+  claim never uses journey.Journey.ask except [take_fork_keys]
+  claim never uses journey.Journey.walk except [take_fork_keys]
   claim never uses journey.Journey.nudge except [take_fork_keys]
+  claim never uses Practice.nudge except [take_practice_keys]
 
   ui.with_size((columns, rows) => {
     if columns < board.min_columns or rows < board.min_rows {
@@ -37,10 +42,12 @@ pub fn show(edit app: App) {
 fn show_screen(edit app: App) {
   if app.is_reading_help {
     show_help(edit app)
-  } else if app.is_at_camp {
+  } else if not app.is_at_camp {
+    show_journey(edit app)
+  } else if app.practice.drill is none {
     show_camp(edit app)
   } else {
-    show_journey(edit app)
+    show_practice(edit app.practice)
   }
 
   if ui.is_pressed(:tab) { app.make_camp() }
@@ -79,9 +86,16 @@ fn show_help(edit app: App) {
 }
 
 fn show_camp(edit app: App) {
-  keys = ink.key("Space", "journey") + ink.key("j", "new journey") + ink.key("?", "help")
+  keys = ink.key("Space", "journey")
+    + ink.key("j", "new journey")
+    + ink.key("1-9", "practice")
+    + ink.key("?", "help")
   app.camp().page().show("camp", keys)
   if ui.is_pressed(:char(' ')) { app.is_at_camp = false }
+  for at, digit in "123456789".char_list() {
+    if ui.is_pressed(:char(digit)) { app.practice.deal(Stage.all[at]) }
+  }
+
   if is_letter_pressed('j') {
     if app.journey.is_under_way() {
       app.is_confirming_new_journey = true
@@ -135,6 +149,32 @@ fn handle_fork_key(edit app: App, event: Event) -> Bool uses nothing {
   }
 
   true
+}
+
+// This is given no journey, so it can neither change one nor show anything of one.
+fn show_practice(edit practice: Practice) {
+  drill = practice.drill else panic("a case has been dealt")
+  if drill.debrief is some(page) {
+    page.show("practice debrief", keys_with_camp("Space", "another case"))
+    if ui.is_pressed(:char(' ')) { practice.deal(drill.names.stage) }
+  } else {
+    ui.canvas((edit frame) => board.draw(edit frame, drill.sight(practice.desk)))
+    take_practice_keys(edit practice, drill.case.visit)
+  }
+}
+
+fn take_practice_keys(edit practice: Practice, visit: Visit) {
+  ui.on_event(event => {
+    :key(key, :plain | :shift) = event else return false
+    practice.desk.notice = none
+    match key {
+      :char('n' | 'N') => practice.nudge()
+      :enter => practice.confirm()
+      else => return handle_desk_key(edit practice.desk, visit, key)
+    }
+
+    true
+  })
 }
 
 fn handle_desk_key(edit desk: Desk, visit: Visit, key: Key) -> Bool {

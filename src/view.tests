@@ -208,6 +208,9 @@ test "on every screen, a capital does just what its small letter does" {
     ("\t", "THE CAMP"),
     ("a1\r\t", "THE CAMP"),
     ("a1\r\tj", "Start a new journey?"),
+    ("\t2", "Practice"),
+    ("\t2ab", "or follows a pattern"),
+    ("\t2g1\r", "another case"),
     ("g1\r", "A wrong turn"),
     ("g2\r", "and it's safe"),
     ("g1\r ".repeat(3), "Your last lantern goes out"),
