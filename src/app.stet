@@ -6,6 +6,7 @@ import ./guides { Route }
 import ./journey { Journey, Score }
 import ./page { Page }
 import ./practice { Practice }
+import ./save { Save }
 import ./solver { Plan }
 
 // A seed that's picked at random is short enough to pass on to a friend.
@@ -47,6 +48,30 @@ pub type App {
 
 pub fn App.new(seed: Int) -> App {
   App { journey: Journey.new(seed), practice: Practice.new(seed) }
+}
+
+pub fn App.saved(self) -> Save {
+  Save {
+    journey: @journey,
+    notebook: @desk.notebook,
+    best: @best,
+    tallies: @practice.tallies,
+    practice_rng: @practice.rng,
+  }
+}
+
+// The game at the camp, with all that was saved.
+pub fn App.resumed(save: Save) -> App {
+  var desk = Desk.new()
+  desk.notebook = save.notebook
+  App {
+    is_at_camp: true,
+    best: save.best,
+    practice: Practice.resumed(save.tallies, save.practice_rng),
+    journey: save.journey,
+    desk,
+    debrief: explanation(save.journey),
+  }
 }
 
 pub fn App.sight(self) -> Sight {
@@ -139,12 +164,18 @@ fn App.walk(edit self, route: Route) {
     @best = score
   }
 
-  visit = @journey.case.visit
-  @debrief = if @journey.phase is :walked(_, :safe(cast)) {
-    crossing = @journey.crossings[Int(@journey.stage())]
-    debrief.right_turn(visit, @journey.names, route, cast, crossing)
+  @debrief = explanation(@journey)
+}
+
+// It's blank unless a path has just been walked.
+fn explanation(journey: Journey) -> Page {
+  :walked(route, outcome) = journey.phase else return Page.new()
+  visit = journey.case.visit
+  if outcome is :safe(cast) {
+    crossing = journey.crossings[Int(journey.stage())]
+    debrief.right_turn(visit, journey.names, route, cast, crossing)
   } else {
-    debrief.wrong_turn(visit, @journey.names, route)
+    debrief.wrong_turn(visit, journey.names, route)
   }
 }
 

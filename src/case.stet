@@ -1,4 +1,5 @@
 // A fork in play. This is the only module that holds the secret.
+import bytes { Bytes }
 import ./fork { Fork, Visit }
 import ./guides { Exchange, Pattern, Question, Route, World }
 import ./solver { Plan }
@@ -24,6 +25,24 @@ pub type Case { pub readonly visit: Visit, secret: World }
       and @visit.fork == old @visit.fork
       and @visit.allowance == old @visit.allowance
   }
+
+// A case as it's saved. Any module can ask for one, so its fields have to stay private.
+pub type SavedCase { visit: Visit, secret: World }
+
+pub SavedCase is Bytes
+
+// A saved case is checked again as it's read.
+pub Case is StandIn {
+  fn stand_in(self) -> SavedCase { SavedCase { visit: @visit, secret: @secret } }
+
+  fn from_stand_in(take saved: SavedCase) -> Case? {
+    SavedCase { visit, secret } = saved
+    if visit.heard.size > visit.allowance or not secret.fits(visit.heard) { return none }
+    plan = try solver.best_plan(visit.fork, [], visit.allowance)
+    _ = try Case.checked(visit.fork, visit.allowance, plan, secret)
+    Case { visit, secret }
+  }
+}
 
 // The secret, for other modules' claims. Code can't call a spec function.
 pub spec fn Case.world(self) -> World { @secret }

@@ -46,3 +46,18 @@ pub fn with_allowance(case: Case, allowance: Size) -> Case {
   expect allowance >= case.visit.allowance
   Case { ..case, visit: Visit { ..case.visit, allowance } }
 }
+
+test "a saved case is refused if it needs luck, or its answers don't follow from its secret" {
+  var case = classic_case(1)
+  case.ask(roundabout)
+  saved = case.stand_in()
+  expect Case.from_stand_in(saved) == case
+  for (visit, world) in [
+    (Visit { ..saved.visit, allowance: 0, heard: [] }, secret),
+    (Visit { ..saved.visit, heard: model.transcript(secret, [roundabout, roundabout]) }, secret),
+    (saved.visit, World { ..secret, safe: 0 }),
+    (Visit { ..saved.visit, heard: [] }, World { ..secret, safe: 2 }),
+  ] {
+    expect Case.from_stand_in(SavedCase { visit, secret: world }) is none
+  }
+}

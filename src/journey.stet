@@ -1,4 +1,5 @@
 // One attempt to cross the island, from fork to fork.
+import bytes { Bytes }
 import random { Rng }
 import ./case { Case, Outcome }
 import ./climb { Stage }
@@ -72,6 +73,9 @@ pub type Journey {
         and @was_nudged == old @was_nudged
         and not (old self).is_under_way())
   }
+
+// A journey that's read is refused unless it meets the claims above.
+pub Journey is Bytes
 
 pub fn Journey.new(seed: Int) -> Journey {
   claim result.is_at_fresh_fork(:landing) and result.lanterns == 3

@@ -1,4 +1,5 @@
 // The player's guesses. Nothing in the game reads them, so a wrong mark costs nothing.
+import bytes { Bytes }
 import ./fork { Visit }
 import ./guides { Guide, Pattern, Route }
 
@@ -10,6 +11,8 @@ pub type Mark = blank | yes | no | maybe
 
 // The cursor's `column` is kept while it passes through shorter rows.
 pub type Notebook { marks: Map<Cell, Mark> = Map(), row: Size = 0, column: Size = 0 }
+
+pub Notebook is Bytes
 
 pub fn Notebook.new() -> Notebook { Notebook {} }
 

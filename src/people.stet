@@ -1,5 +1,6 @@
 // The guides' personalities. They color how an answer is said, and never what it is: a person is
 // chosen for a seat without regard to the pattern there.
+import bytes { Bytes }
 import random { Rng }
 import ./guides { Guide }
 
@@ -16,6 +17,8 @@ pub data Person {
 type Pick = Int where 0 <= it < 3
 
 pub type Party { picks: [Pick; 4] }
+
+pub Party is Bytes
 
 pub fn Party.gather(edit rng: Rng) -> Party {
   Party { picks: [rng.below(3), rng.below(3), rng.below(3), rng.below(3)] }

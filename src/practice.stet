@@ -45,6 +45,8 @@ const stream = -1
 
 pub fn Practice.new(seed: Int) -> Practice { Practice { rng: random.stream(seed, stream) } }
 
+pub fn Practice.resumed(tallies: Tallies, rng: Rng) -> Practice { Practice { tallies, rng } }
+
 pub fn Practice.deal(edit self, stage: Stage) {
   names = Names { stage, party: Party.gather(edit @rng) }
   @drill = Drill { names, case: stage.generate(edit @rng) }
