@@ -1,0 +1,97 @@
+import system { FakeDisk }
+
+with Fs, Disk, FileInfo, FileControl = FakeDisk.new()
+
+fn written(path: Path, contents: Str) -> SaveFile {
+  var file = SaveFile.open(path)
+  file.write(path, contents)
+  file
+}
+
+test "what's written is there for the next game, and nothing is left beside it" {
+  var first = SaveFile.open("S")
+  expect first.contents is none and Fs.files.is_empty()
+  first.write("S", "a long one")
+  first.write("S", "two")
+  _ = take first
+  expect SaveFile.open("S").contents == "two".bytes and Fs.files.keys() == ["S"]
+}
+
+test "a second game is kept out from the first read or write until the first game ends" {
+  if each(false, true) { io.save("S", "old") }
+  file_details.make_symlink("S", "link")
+  var first = SaveFile.open("S")
+  for count in 0..3 {
+    if first.contents is not none {
+      expect SaveFile.open("S") fails io.Error { reason: :busy, .. }
+      expect SaveFile.open("link") fails io.Error { reason: :busy, .. }
+    }
+
+    first.write("S", "{count}")
+  }
+
+  _ = take first
+  _ = written("link", "through the link")
+  expect io.read_text("S") == "through the link"
+}
+
+test "a save that can only be read opens, for one game at a time, and isn't written" {
+  io.save("S", "old")
+  file_details.chmod("S", 0o444)
+  var first = SaveFile.open("S")
+  expect first.contents == "old".bytes
+  expect SaveFile.open("S") fails io.Error { reason: :busy, .. }
+  expect first.write("S", "new") fails io.Error { reason: :denied, .. }
+  file_details.chmod("S", 0o644)
+  first.write("S", "new")
+}
+
+test "a game that had no file doesn't overwrite the one that another has made since" {
+  var late = SaveFile.open("S")
+  other = written("S", "theirs")
+  expect late.write("S", "ours") fails io.Error { reason: :busy, .. }
+  _ = take other
+  expect late.write("S", "ours") fails io.Error { reason: :changed, .. }
+  expect io.read_text("S") == "theirs"
+}
+
+test "a save that's removed or swapped for a copy is written and locked again" {
+  var file = written("S", "one")
+  if each(false, true) { io.remove("S") } else { io.save("S", "one") }
+  file.write("S", "two")
+  expect io.read_text("S") == "two"
+  expect SaveFile.open("S") fails io.Error { reason: :busy, .. }
+}
+
+test "a failed write leaves a whole save that's still locked, and the next write works" {
+  var file = written("S", "one")
+  Fs.failing_changes = [each(0..8)]
+  is_saved = {
+    file.write("S", "two")
+    true
+  } catch _ {
+    false
+  }
+
+  Fs.failing_changes = []
+  expect io.read_text("S") == "two" or (not is_saved and io.read_text("S") == "one")
+  expect SaveFile.open("S") fails io.Error { reason: :busy, .. }
+  file.write("S", "three")
+  expect io.read_text("S") == "three" and Fs.files.keys() == ["S"]
+}
+
+test "a power cut leaves the old save or the new, and the new if the write had returned" {
+  var file = written("S", "one")
+  Disk.power_loss_after = each(0..10)
+  is_saved = {
+    file.write("S", "two")
+    true
+  } catch _ {
+    false
+  }
+
+  Disk.restart(each(0..10))
+  save_file = SaveFile.open("S")
+  contents = save_file.contents
+  expect contents == "two".bytes or (not is_saved and contents == "one".bytes)
+}
