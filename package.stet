@@ -3,6 +3,7 @@ stet 55 sha384:26ddffcae810c9e652173bd82c143449b901fbec22662ef3d37be99e9c436ea6b
 // All that this program may access. If its code needs more, stet check says what to add.
 limits src/main.stet
   may run nothing
+  may edit $--save, $XDG_DATA_HOME/island-of-lying-guides, $LOCALAPPDATA/island-of-lying-guides, $HOME/.local/share/island-of-lying-guides
 
   // Each of these could tell a case's secret, if it were tried on a copy or compared with a guess.
   only src/climb, src/case may use src/case.Case.checked

@@ -10,11 +10,13 @@ import ./save { Save }
 import ./solver { Plan }
 
 // A seed that's picked at random is short enough to pass on to a friend.
-pub fn random_seed() -> Int { Random.below(1_000_000) }
+fn random_seed() -> Int { Random.below(1_000_000) }
 
 pub type App {
   pub is_reading_help: Bool = false,
   pub is_confirming_quit: Bool = false,
+  // Why the latest save failed, if it did.
+  pub save_problem: Text? = none,
   pub is_at_camp: Bool = false,
   pub is_confirming_new_journey: Bool = false,
   // The island of the next new journey, if that isn't to be random.
@@ -74,12 +76,45 @@ pub fn App.resumed(save: Save) -> App {
   }
 }
 
+// The game as it opens, given the save and the `--seed`, if there are any.
+pub fn App.launch(save: Save?, seed: Int?) -> App {
+  found = save else {
+    // Without `--seed`, practice has a seed of its own, so it's no clue to the island's.
+    return App {
+      is_reading_help: true,
+      practice: Practice.new(seed else random_seed()),
+      journey: Journey.new(seed else random_seed()),
+    }
+  }
+
+  var app = App.resumed(found)
+  app.offered_seed = seed
+  if seed is not none and not app.journey.is_under_way() {
+    app.start_journey()
+    app.is_reading_help = true
+  }
+
+  app
+}
+
+pub fn App.warning(self) -> Text? {
+  @save_problem.map(why => "The game isn't being saved: {why}")
+}
+
+// Whether the game isn't being saved, and has been played.
+pub fn App.is_at_risk(self) -> Bool {
+  has_journeyed = @journey.is_under_way() or @journey.phase is :crossed | :stranded
+  has_records = @best is not none or @practice.tallies.any(tally => tally.tried > 0)
+  @save_problem is not none and (has_journeyed or has_records)
+}
+
 pub fn App.sight(self) -> Sight {
   Sight {
     visit: @journey.case.visit,
     names: @journey.names,
     progress: @journey.progress(),
     desk: @desk,
+    warning: @warning(),
   }
 }
 
@@ -108,7 +143,7 @@ pub fn App.make_camp(edit self) {
 // Gives up the journey, and goes to the first fork of a new one.
 pub fn App.start_journey(edit self) {
   journey = Journey.new(@offered_seed else random_seed())
-  self = App { journey, best: @best, practice: @practice }
+  self = App { journey, best: @best, practice: @practice, save_problem: @save_problem }
 }
 
 // Puts the next step of a sure plan in the draft, for the player to take or leave.

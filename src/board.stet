@@ -247,6 +247,10 @@ fn draw_prompt(edit frame: Frame, layout: Layout, sight: Sight) {
   draft = sight.desk.draft
   draw_heading(edit frame, layout, layout.prompt, [])
   frame.put(layout.margin, layout.prompt, "┴", faint)
+  if sight.warning is some(warning) {
+    frame.put(layout.left, layout.prompt, " {warning} ", ink.bad)
+  }
+
   frame.put(
     layout.left + 1,
     layout.prompt + 1,

@@ -32,4 +32,4 @@ pub fn Desk.suggest(edit self, plan: Plan?) {
 
 // All that a fork's screen is drawn from. It leaves out the case and the seed, since either would
 // lead to the secret. A practice case has no `progress`.
-pub data Sight { visit: Visit, names: Names, progress: Progress?, desk: Desk }
+pub data Sight { visit: Visit, names: Names, progress: Progress?, desk: Desk, warning: Text? }

@@ -1,31 +1,59 @@
-// island [--seed N]
+// island [--seed N] [--save FILE]
 //
 // Island of Lying Guides: a game of deduction for the terminal.
 import cli
 import io
 import screen_io { ScreenIo }
+import settings
 import terminal
 import extra/term_ui as ui
-import ./app { App, random_seed }
+import ./app { App }
+import ./keeper { Location, Refusal, Saves, Shelf }
 import ./view
 
 // Cross an island by questioning guides who lie in hidden patterns.
 data Options {
-  seed: Int?,  // play the island with this number
+  seed: Int?,       // play the island with this number
+  save: cli.File?,  // keep the game in this file
 }
 
-Options is cli.Cli
+Options is cli.Cli { save as "--save FILE" }
 
 // How long the program has to finish after a signal such as SIGTERM.
 const time_to_stop = 5s
 
+fn save_location(given: cli.File?) -> Location? {
+  if given is some(file) {
+    return Location { file: file.path(), folder: "{file.setting().parent_folder()}" }
+  }
+
+  folder = try (settings.path("XDG_DATA_HOME/island-of-lying-guides")
+    else settings.path("LOCALAPPDATA/island-of-lying-guides")
+    else settings.path("HOME/.local/share/island-of-lying-guides"))
+  Location { file: "{folder}/save", folder }
+}
+
+// The library paints a frame only after this has returned, so a move is saved before it's seen.
+fn show_and_save(edit app: App) {
+  // A key is offered here in one pass, and may be handled in a later one, so every pass saves.
+  var has_key = false
+  ui.intercept_keys(_ => {
+    has_key = true
+    false
+  })
+
+  view.show(edit app)
+  _ = keeper.keep(edit app, retries: has_key)
+}
+
 // Takes over the terminal, runs the view until it ends, and then puts the terminal back.
 fn run_on_screen(edit app: App) -> ui.Ending {
   (ending, received) = terminal.full_screen(time_to_stop, screen => with ScreenIo = screen.io() {
+    keeper.begin(edit app)
     ui.run(
       edit app,
       ui.Options { uses_mouse: false, uses_alt: false },
-      (edit draft, edit provider) => with ui.View = edit provider { view.show(edit draft) },
+      (edit draft, edit provider) => with ui.View = edit provider { show_and_save(edit draft) },
     )
   })
 
@@ -34,11 +62,20 @@ fn run_on_screen(edit app: App) -> ui.Ending {
   ending
 }
 
+fn report(refusal: Refusal) -> u8 {
+  match refusal {
+    :in_use(file) => io.report(1, "island: {file} is in use by another game")
+    :unreadable(file, none) => io.report(1, "island: {file} can't be read as a save")
+    :unreadable(file, some(why)) => io.report(1, "island: {file} can't be read as a save: {why}")
+  }
+}
+
 fn main() -> u8 {
   options = cli.read<Options>("island") catch e { return cli.report(e) }
-  var app = App.new(options.seed else random_seed())
-  app.is_reading_help = true
-  ending = run_on_screen(edit app) catch e {
+  location = save_location(options.save)
+  var (saves, app) = keeper.load(location, options.seed) catch refusal { return report(refusal) }
+  ending = with Saves = Shelf { keeper: saves } { run_on_screen(edit app) } catch e {
+    if e is Refusal(refusal) { return report(refusal) }
     return io.report(1, "island: can't use the terminal: {e}")
   }
 

@@ -1,9 +1,10 @@
 // These tests run the real main on a fake terminal. Time is simulated, so waiting takes no time.
 import sockets { FakeSignals }
-import system { FakeEnv, FakeLog, FakeStdin, FakeStdout }
+import system { FakeDisk, FakeEnv, FakeLog, FakeStdin, FakeStdout }
 import unix { FakeTerminal }
 
 with Env = FakeEnv.new(),
+  Fs, Disk, FileInfo, FileControl = FakeDisk.new(),
   Log = FakeLog.new(),
   Signals = FakeSignals.new(),
   Stdin = FakeStdin { input: [], stays_open: true },
@@ -50,4 +51,27 @@ test "--seed chooses the island" {
   Stdin.after(1s, " b")
   Stdin.after(2s, "q")
   expect main() == 0 and Stdout.out.contains("Aria") and Stdout.out.contains("beekeeper")
+}
+
+test "the save is in the user's data folder, which is made if it's missing" {
+  run_as_written()
+  (variables, path) = each(
+    ([("HOME", "/h"), ("XDG_DATA_HOME", "")], "/h/.local/share/island-of-lying-guides/save"),
+    ([("HOME", "/h"), ("XDG_DATA_HOME", "/x/y")], "/x/y/island-of-lying-guides/save"),
+  )
+  for (name, value) in variables { Env.vars[name] = value }
+  Stdin.after(1s, "q")
+  expect main() == 0 and Fs.files.keys() == [path]
+}
+
+test "with no home folder, the game plays on and says that it isn't being saved" {
+  run_as_written()
+  Stdin.after(1s, "q")
+  expect main() == 0 and Stdout.out.contains("isn't being saved: there's no home folder")
+}
+
+test "a game that can't use the terminal makes no save" {
+  Env.arguments = ["--save", "S"]
+  Terminal.attached = false
+  expect main() == 1 and Fs.files.is_empty()
 }

@@ -28,12 +28,13 @@ pub fn Page.begin(edit self, text: Str, style: Style = ink.plain) {
   @add(text, style)
 }
 
-// `name` keeps one page's scroll position apart from another's.
-pub fn Page.show(self, name: Str, take keys: List<Run>) {
+// `name` keeps one page's scroll position apart from another's. A `warning` takes the place of the
+// line above the keys.
+pub fn Page.show(self, name: Str, take keys: List<Run>, warning: Text?) {
   ui.with_size((columns, _) => {
     ui.column(height: :fill, padding: (max(columns - max_width, 2) / 2, 0), () => {
       ui.scroll(name, () => for paragraph in @paragraphs { show_paragraph(paragraph) })
-      ui.separator()
+      if warning is some(text) { ui.label(text, style: ink.bad) } else { ui.separator() }
       ui.styled_text(keys + ink.key("↑↓", "scroll") + ink.key("q", "quit"), wraps: false)
     })
   })

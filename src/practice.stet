@@ -29,8 +29,8 @@ fn Drill.is_tried(self) -> Bool {
   @was_nudged or not @case.visit.heard.is_empty() or @debrief is not none
 }
 
-pub fn Drill.sight(self, desk: Desk) -> Sight {
-  Sight { visit: @case.visit, names: @names, progress: none, desk }
+pub fn Drill.sight(self, desk: Desk, warning: Text?) -> Sight {
+  Sight { visit: @case.visit, names: @names, progress: none, desk, warning }
 }
 
 pub type Practice {

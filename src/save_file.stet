@@ -18,10 +18,12 @@ pub type SaveFile {
   folder: system.OpenFile? = none,
 }
 
+pub fn SaveFile.missing() -> SaveFile { SaveFile {} }
+
 // Reads and locks the file, if there is one. Fails with `busy` if another game has it.
 pub fn SaveFile.open(path: Path) -> SaveFile {
   // A folder that can't be looked into is no save. `write` looks again before it changes anything.
-  if (io.stat(path) catch _ { none }) is none { return SaveFile {} }
+  if (io.stat(path) catch _ { none }) is none { return SaveFile.missing() }
   file = lock(path)
   SaveFile { contents: file.read_all(max_bytes), locked: file }
 }
@@ -78,7 +80,10 @@ fn publish(draft: io.File, contents: [u8]) {
 }
 
 fn lock(path: Path) -> io.File {
-  if io.stat(path)?.kind != :file { fail io.error(path, :not_file) }
+  kind = io.stat(path)?.kind else fail io.error(path, :missing)
+  if kind != :file {
+    fail io.error(path, if kind == :folder { :is_folder } else { :not_file })
+  }
 
   // A file that can only be read can only have a shared lock, so this also looks for others.
   writable: io.File? = io.open_to_write(path, create: false) catch _ { none }

@@ -29,6 +29,7 @@ pub fn show(edit app: App) {
       ui.text(
         "Make the window at least {board.min_columns} by {board.min_rows}, or press q to quit."
       )
+      if app.warning() is some(warning) { ui.text(warning) }
     } else {
       show_screen(edit app)
     }
@@ -36,7 +37,11 @@ pub fn show(edit app: App) {
 
   if ui.is_pressed(:char('?')) { app.is_reading_help = not app.is_reading_help }
   take_quit_key(edit app)
-  if app.is_confirming_quit { confirm_quit(edit app) }
+
+  // A save that failed is tried again at each key, so there may be nothing left to ask.
+  if app.is_confirming_quit {
+    if app.is_at_risk() { confirm_quit(edit app) } else { ui.quit() }
+  }
 }
 
 fn show_screen(edit app: App) {
@@ -47,7 +52,7 @@ fn show_screen(edit app: App) {
   } else if app.practice.drill is none {
     show_camp(edit app)
   } else {
-    show_practice(edit app.practice)
+    show_practice(edit app.practice, app.warning())
   }
 
   if ui.is_pressed(:tab) { app.make_camp() }
@@ -59,14 +64,13 @@ fn is_letter_pressed(letter: Char, help: Str = "") -> Bool {
 }
 
 fn take_quit_key(edit app: App) {
-  if is_letter_pressed('q') {
-    if app.journey.is_under_way() { app.is_confirming_quit = true } else { ui.quit() }
-  }
+  if is_letter_pressed('q') { app.is_confirming_quit = true }
 }
 
 fn confirm_quit(edit app: App) {
   ui.dialog("quit", "Leave the island?", () => {
-    ui.text("This journey won't be saved.")
+    loss = if app.journey.is_under_way() { "This journey" } else { "Your latest play" }
+    ui.text("{loss} won't be saved.")
     if is_letter_pressed('q', help: "quit") { ui.quit() }
     if ui.is_pressed(:escape, help: "stay") { app.is_confirming_quit = false }
     ui.key_help()
@@ -79,7 +83,11 @@ fn keys_with_camp(name: Str, meaning: Str) -> List<Run> {
 }
 
 fn show_help(edit app: App) {
-  story.help().show("help", keys_with_camp("Space", if app.is_at_camp { "back" } else { "play" }))
+  story.help().show(
+    "help",
+    keys_with_camp("Space", if app.is_at_camp { "back" } else { "play" }),
+    app.warning(),
+  )
   if ui.is_pressed(:char(' ')) or ui.is_pressed(:enter) or ui.is_pressed(:escape) {
     app.is_reading_help = false
   }
@@ -90,7 +98,7 @@ fn show_camp(edit app: App) {
     + ink.key("j", "new journey")
     + ink.key("1-9", "practice")
     + ink.key("?", "help")
-  app.camp().page().show("camp", keys)
+  app.camp().page().show("camp", keys, app.warning())
   if ui.is_pressed(:char(' ')) { app.is_at_camp = false }
   for at, digit in "123456789".char_list() {
     if ui.is_pressed(:char(digit)) { app.practice.deal(Stage.all[at]) }
@@ -125,11 +133,12 @@ fn show_journey(edit app: App) {
     }
     :walked(_, _) => {
       // It's Space and not Enter, so that one Enter too many doesn't skip the explanation.
-      app.debrief.show("debrief", keys_with_camp("Space", "go on"))
+      app.debrief.show("debrief", keys_with_camp("Space", "go on"), app.warning())
       if ui.is_pressed(:char(' ')) { app.move_on() }
     }
     :crossed | :stranded => {
-      story.ending(app.journey).show("ending", keys_with_camp("Enter", "another island"))
+      story.ending(app.journey)
+        .show("ending", keys_with_camp("Enter", "another island"), app.warning())
       if ui.is_pressed(:enter) { app.start_journey() }
     }
   }
@@ -152,13 +161,13 @@ fn handle_fork_key(edit app: App, event: Event) -> Bool uses nothing {
 }
 
 // This is given no journey, so it can neither change one nor show anything of one.
-fn show_practice(edit practice: Practice) {
+fn show_practice(edit practice: Practice, warning: Text?) {
   drill = practice.drill else panic("a case has been dealt")
   if drill.debrief is some(page) {
-    page.show("practice debrief", keys_with_camp("Space", "another case"))
+    page.show("practice debrief", keys_with_camp("Space", "another case"), warning)
     if ui.is_pressed(:char(' ')) { practice.deal(drill.names.stage) }
   } else {
-    ui.canvas((edit frame) => board.draw(edit frame, drill.sight(practice.desk)))
+    ui.canvas((edit frame) => board.draw(edit frame, drill.sight(practice.desk, warning)))
     take_practice_keys(edit practice, drill.case.visit)
   }
 }

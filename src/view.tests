@@ -155,29 +155,65 @@ test "the help fits on the smallest screen, and leaves the fork as it was" {
   expect screen_after("ab?1x ") == screen_after("ab")
 }
 
-fn has_quit_after(keys: Str, size: (Int, Int) = (80, 24)) -> Bool {
-  var app = App.new(1), session = ui.Session.new(size)
+// Island 1, in a game that can't be saved.
+fn unsaved() -> App {
+  var app = App.new(1)
+  app.save_problem = "the disk is full"
+  app
+}
+
+fn unsaved_screen_after(keys: Str) -> Text {
+  var app = unsaved()
+  press(edit app, keys)
+}
+
+fn has_quit_after(keys: Str, size: (Int, Int) = (80, 24), take game: App = unsaved()) -> Bool {
+  var app = game, session = ui.Session.new(size)
   session.send_keys(keys)
   _ = session.render((edit provider) => with ui.View = edit provider { show(edit app) })
   session.has_quit()
 }
 
-test "q asks first if there's a journey to lose" {
-  expect has_quit_after("q") and not has_quit_after("a1\rq") and has_quit_after("a1\rqq")
-  expect has_quit_after("ab1q") and not has_quit_after("nq")
-  expect screen_after("a1\rqg1\r\x1b[27u") == screen_after("a1\r")
+// Keys that lead to each kind of screen, with something to lose.
+const played = [
+  "a1\r", "n", "g1\r", "g1\r ", "g1\r g1\r g1\r ", "a1\r?", "a1\r\t", "a1\r\tj", "\t1n", "\t1g1\r",
+  "\t1n\t",
+]
+
+test "q quits at once from every screen while the game is being saved, and otherwise asks" {
+  for keys in played {
+    expect has_quit_after("{keys}q", game: App.new(1))
+    expect unsaved_screen_after("{keys}q").contains("Leave the island?")
+    expect not has_quit_after("{keys}q") and has_quit_after("{keys}qq")
+  }
 }
 
-test "q asks first after a wrong turn at the first fork" {
+test "every screen says that the game isn't being saved, and hides nothing to say it" {
+  for keys in played[..] + ["?", "\t9", "\t8abl"] {
+    lines = unsaved_screen_after(keys).lines().map(line => "{line}")
+    changed = screen_after(keys).lines().filter(line => not lines.has("{line}"))
+    expect lines.any(line => line.contains("The game isn't being saved: the disk is full"))
+    expect changed is [line] and line.trim().starts_with("────")
+  }
+}
+
+test "while saving fails, q asks first if there's a journey to lose" {
+  expect has_quit_after("q") and not has_quit_after("a1\rq") and has_quit_after("a1\rqq")
+  expect has_quit_after("ab1q") and not has_quit_after("nq")
+  expect unsaved_screen_after("a1\rqg1\r\x1b[27u") == unsaved_screen_after("a1\r")
+}
+
+test "while saving fails, q asks first after a wrong turn at the first fork" {
   expect not has_quit_after("g1\r q")
-  expect screen_after("g1\r q").contains("Leave the island?")
+  expect unsaved_screen_after("g1\r q").contains("Leave the island?")
 }
 
 test "Q quits a window that's too small" { expect has_quit_after("Q", (60, 20)) }
 
 test "with Caps Lock on, Q asks first, Esc stays, and Q twice quits" {
-  expect screen_after("AB1\rQ").contains("Leave the island?") and not has_quit_after("AB1\rQ")
-  stayed = screen_after("AB1\rQ\x1b[27u")
+  expect unsaved_screen_after("AB1\rQ").contains("Leave the island?")
+    and not has_quit_after("AB1\rQ")
+  stayed = unsaved_screen_after("AB1\rQ\x1b[27u")
   expect stayed.contains("2 questions left") and not stayed.contains("Leave the island?")
   expect has_quit_after("AB1\rQ\x1b[27uQQ")
 }
@@ -216,7 +252,9 @@ test "on every screen, a capital does just what its small letter does" {
     ("g1\r ".repeat(3), "Your last lantern goes out"),
   )
   var app = offering(App.new(1), 2)  // A random island would differ from one j to the next.
+  app.save_problem = unsaved().save_problem
   expect press(edit app, keys).contains(landmark)
+  if landmark != "Leave the island?" and each(false, true) { app.save_problem = none }
   size = each((80, 24), (60, 20))
   for letter in "abcdefghijklmnopqrstuvwxyz".bytes {
     expect outcome(app, Char(letter.upper_ascii()), size) == outcome(app, Char(letter), size)

@@ -1,9 +1,12 @@
 // Types into the built program, PROGRAM, on a terminal of its own, and checks what it draws.
 //
-// It crosses a random island by following the nudges, so it meets the largest forks.
+// It crosses a random island by following the nudges, so it meets the largest forks. The game is
+// killed after each fork, and goes on from its save.
 import exec
+import io
 import net
 import settings
+import system
 import tasks
 import extra/tui
 
@@ -32,8 +35,7 @@ fn pass_fork(terminal: net.Conn, edit screen: tui.Pane) {
   }
 }
 
-fn main() {
-  program = settings.program("PROGRAM") else panic("PROGRAM isn't set")
+fn start(program: system.Setting, save: Path) -> exec.Child {
   options = exec.Start {
     input: :terminal,
     output: :terminal,
@@ -42,21 +44,60 @@ fn main() {
     input_permit: exec.any_input(),
   }
 
-  :started(child) = exec.start(program, options) else panic("it didn't start")
+  command: Command = "{program} --save {exec.any_argument(save)}"
+  :started(child) = exec.start(command, options) else panic("it didn't start")
+  child
+}
+
+fn expect_in_use(program: system.Setting, save: Path) {
+  second = exec.run("{program} --save {exec.any_argument(save)}", timeout: 10s)
+  if second.status is not :exited(1) or not second.error.contains("is in use") {
+    panic("a second game wasn't kept out")
+  }
+}
+
+// Passes one fork, and kills the game as soon as the explanation shows.
+fn play_one_fork(program: system.Setting, save: Path, fork: Int) {
+  child = start(program, save)
   terminal = Exec.stream(child, :input) else panic("it has no terminal")
   var screen = tui.Pane.new(80, 24, 0)
-  wait_for(terminal, edit screen, ["ISLAND OF LYING GUIDES"])
-  for fork in 1..=9 {
+  if fork == 1 {
+    wait_for(terminal, edit screen, ["ISLAND OF LYING GUIDES"])
+  } else {
+    wait_for(terminal, edit screen, ["fork {fork - 1} of 9, with 0 stars and 3 lanterns"])
     terminal.add(" ".bytes)
-    wait_for(terminal, edit screen, ["fork {fork} of 9"])
-    pass_fork(terminal, edit screen)
+    wait_for(terminal, edit screen, ["You had a nudge"])
   }
 
   terminal.add(" ".bytes)
+  wait_for(terminal, edit screen, ["fork {fork} of 9"])
+  expect_in_use(program, save)
+  pass_fork(terminal, edit screen)
+  _ = Exec.signal(child, :kill, false)
+  _ = exec.wait_for_end(child)
+}
+
+fn finish(program: system.Setting, save: Path) {
+  child = start(program, save)
+  terminal = Exec.stream(child, :input) else panic("it has no terminal")
+  var screen = tui.Pane.new(80, 24, 0)
+  wait_for(terminal, edit screen, ["Best journey  0 stars and 3 lanterns"])
+  terminal.add("9".bytes)
+  wait_for(terminal, edit screen, ["Parrot   Repeats"])
+  terminal.add("\t  ".bytes)
   wait_for(terminal, edit screen, ["You've crossed the island"])
   terminal.add("q".bytes)
 
   // Read to the end, since it can't end while the terminal's buffer is full.
   while tasks.limit_waits(10s, () => terminal.next()) is not none {}
   if not exec.wait_for_end(child) is :exited(0) { panic("it didn't end cleanly") }
+}
+
+fn main() {
+  program = settings.text("PROGRAM") else panic("PROGRAM isn't set")
+  io.with_temp_folder(folder => {
+    save: Path = "{folder}/not/made/yet/save"
+    for fork in 1..=9 { play_one_fork(program, save, fork) }
+    finish(program, save)
+  })
 }

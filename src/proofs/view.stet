@@ -12,6 +12,7 @@ spec fn are_twins(one: App, other: App) -> Bool {
     and one.journey.was_nudged == other.journey.was_nudged
     and one.is_reading_help == other.is_reading_help
     and one.is_confirming_quit == other.is_confirming_quit
+    and one.save_problem == other.save_problem
     and identical(one.desk, other.desk)
 }
 

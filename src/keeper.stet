@@ -1,0 +1,76 @@
+// Loads the game from its save, and saves it whenever it changes.
+import io
+import system
+import ./app { App }
+import ./save
+import ./save_file { SaveFile }
+
+pub data Location { file: Path, folder: Path }
+
+// Why the game mustn't start on a file. `reason` is none if the trouble is in its contents.
+pub type Refusal = in_use(file: Text) | unreadable(file: Text, reason: system.FsError?)
+
+// There's no `location` if the user has no data folder.
+pub type Keeper { location: Location?, file: SaveFile, last_tried: List<u8>? = none }
+
+// The view runs in a task of its own, and a shared value can't wait for the disk. So the Keeper is
+// left here, and the view borrows it for each save.
+pub shared port Saves = Shelf { lend, put_back }
+
+pub data Shelf { keeper: Keeper? }
+
+pub fn Shelf.lend(edit self) -> Keeper? { @keeper.take() }
+
+pub fn Shelf.put_back(edit self, take keeper: Keeper) { @keeper = keeper }
+
+// Returns the game as it should open, given the player's `--seed`. It changes no file.
+pub fn load(take location: Location?, seed: Int?) -> (Keeper, App) {
+  path = location?.file
+    else return (Keeper { location, file: SaveFile.missing() }, App.launch(none, seed))
+  file = SaveFile.open(path) catch e {
+    if e.reason == :busy { fail Refusal.in_use(path.display()) }
+    fail Refusal.unreadable(path.display(), e.reason)
+  }
+
+  var saved: save.Save? = none
+  if file.contents is some(contents) {
+    saved = save.decode(contents) else fail Refusal.unreadable(path.display(), none)
+  }
+
+  (Keeper { location, last_tried: file.contents, file }, App.launch(saved, seed))
+}
+
+// Makes the first save. Of two games that start with no file, this lets only one go on.
+pub fn begin(edit app: App) {
+  if keep(edit app, retries: false) is some(e) and e.reason is :busy | :exists | :changed {
+    fail Refusal.in_use(e.path)
+  }
+}
+
+// Saves the game if it has changed since the last try, or if that failed and this `retries`. It
+// tells the app how that went, and returns the disk's error if there was one.
+pub fn keep(edit app: App, retries: Bool) -> io.Error? {
+  var keeper = Saves.lend() else panic("only one save is made at a time")
+  var failure: io.Error? = none
+  contents = app.saved().encode()
+  if keeper.last_tried != contents or (retries and app.save_problem is not none) {
+    keeper.last_tried = contents
+    if keeper.location is some(location) {
+      write(edit keeper.file, location, contents) catch e { failure = e }
+      app.save_problem = failure.map(e => "{e.reason}")
+    } else {
+      app.save_problem = "there's no home folder"
+    }
+  }
+
+  Saves.put_back(keeper)
+  failure
+}
+
+fn write(edit file: SaveFile, location: Location, contents: [u8]) {
+  // A signal cancels the game, but a move that's been made still has to be saved.
+  as_cleanup(() => {
+    if not io.exists(location.file) { io.make_folders(location.folder) }
+    file.write(location.file, contents)
+  })
+}
