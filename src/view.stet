@@ -37,11 +37,7 @@ pub fn show(edit app: App) {
 
   if ui.is_pressed(:char('?')) { app.is_reading_help = not app.is_reading_help }
   take_quit_key(edit app)
-
-  // A save that failed is tried again at each key, so there may be nothing left to ask.
-  if app.is_confirming_quit {
-    if app.is_at_risk() { confirm_quit(edit app) } else { ui.quit() }
-  }
+  if app.is_confirming_quit { confirm_quit(edit app) }
 }
 
 fn show_screen(edit app: App) {
@@ -64,13 +60,16 @@ fn is_letter_pressed(letter: Char, help: Str = "") -> Bool {
 }
 
 fn take_quit_key(edit app: App) {
-  if is_letter_pressed('q') { app.is_confirming_quit = true }
+  if is_letter_pressed('q') {
+    if app.is_at_risk() { app.is_confirming_quit = true } else { ui.quit() }
+  }
 }
 
 fn confirm_quit(edit app: App) {
   ui.dialog("quit", "Leave the island?", () => {
-    loss = if app.journey.is_under_way() { "This journey" } else { "Your latest play" }
-    ui.text("{loss} won't be saved.")
+    // A save that failed is tried again at each key, so one may work while this is open.
+    subject = if app.journey.is_under_way() { "This journey" } else { "Your latest play" }
+    ui.text(if app.is_at_risk() { "{subject} won't be saved." } else { "{subject} is now saved." })
     if is_letter_pressed('q', help: "quit") { ui.quit() }
     if ui.is_pressed(:escape, help: "stay") { app.is_confirming_quit = false }
     ui.key_help()

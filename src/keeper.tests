@@ -1,0 +1,263 @@
+// These tests run the real main on a simulated machine. The first eight are the ticket's cases.
+import file_details
+import extra/tui
+import server/scenarios {
+  HostProcess, becomes_true, main_host, read_file_bytes, start_command, write_file,
+}
+import ./journey { Journey }
+import ./main
+import ./player { escape, keys_to_guess, keys_to_prove }
+
+fn on_a_machine(scene: fn()) { scenarios.run(main.main, autostart: false, scene) }
+
+fn screen(game: HostProcess) -> Text {
+  var pane = tui.Pane.new(80, 24, 0)
+  _ = pane.push(game.terminal_output().bytes)
+  pane.frame(0).text()
+}
+
+// Types the keys, and returns as soon as the screen has all of the texts.
+fn press(game: HostProcess, keys: Str, texts: [Str]) {
+  game.type_text(keys)
+  _ = becomes_true(2s, () => texts.all(text => screen(game).contains(text)))
+  for text in texts { expect screen(game).contains(text) }
+}
+
+fn start(arguments: Str, opening: Str) -> HostProcess {
+  game = start_command(arguments, has_terminal: true)
+  press(game, "", [opening])
+  game
+}
+
+fn start_afresh() -> HostProcess { start("--seed 1 --save S", "ISLAND OF LYING GUIDES") }
+
+fn restart() -> HostProcess { start("--save S", "THE CAMP") }
+
+fn quit(game: HostProcess) {
+  game.type_text("q")
+  expect game.wait_for_exit(2s) == 0
+}
+
+fn kill(game: HostProcess) {
+  game.signal(:kill)
+  expect game.wait_for_exit(2s) is not none
+}
+
+fn quit_at_the_second_fork() {
+  game = start_afresh()
+  press(game, " ab1\rg2\r a1\rx", ["[✗]unsafe"])
+  quit(game)
+}
+
+test "a journey goes on from where it was quit" with scenarios {
+  on_a_machine(() => {
+    quit_at_the_second_fork()
+    game = restart()
+    press(game, "", ["fork 2 of 9, with 1 star and 3 lanterns"])
+    press(game, " ", ["#1 Ada, is the Crest safe?                        No", "3 questions left"])
+    press(game, "", ["1 Crest       │ [✗]unsafe"])
+    press(game, "b2\r", ["#2 Basil, is the Hollow safe?                     No"])
+    press(game, "g3\r", ["earns a star"])
+    press(game, " ", ["Stars 2"])
+  })
+}
+
+test "a kill doesn't give back a nudge" with scenarios {
+  on_a_machine(() => {
+    game = start_afresh()
+    press(game, " ab1\rn", ["Take the Cove?"])
+    kill(game)
+    press(restart(), " g2\r", ["You take the Cove, and it's safe.", "there's no star"])
+  })
+}
+
+test "a kill doesn't give back a lantern, or change the case that follows" with scenarios {
+  on_a_machine(() => {
+    game = start_afresh()
+    press(game, " g1\r", ["A wrong turn:"])
+    explanation = screen(game)
+    kill(game)
+    again = restart()
+    press(again, "", ["fork 1 of 9, with 0 stars and 2 lanterns"])
+    press(again, " ", [explanation])
+    press(again, " ", ["a Ada", "b Bram"])
+  })
+}
+
+test "--seed only offers its island while a journey is under way" with scenarios {
+  on_a_machine(() => {
+    quit_at_the_second_fork()
+    game = start("--seed 2 --save S", "j will start island 2.")
+    press(game, "j", ["Start a new journey?"])
+    press(game, "{escape} ", ["The Singing Dunes  fork 2 of 9", "3 questions left"])
+    press(game, "\tjj", ["fork 1 of 9", "Stars 0   Lanterns ●●●"])
+    kill(game)
+    expect journey.is_same(saved().journey, Journey.new(2))
+  })
+}
+
+test "practice is tallied and saved, and leaves the journey alone" with scenarios {
+  on_a_machine(() => {
+    game = start_afresh()
+    press(game, " ab1\r\t9", ["Practice", " A  B  C  D ", "p Parrot", "4 questions left"])
+    press(game, "a1\r\t", ["Parrot     proved 0 of 1"])
+    press(game, "1ab1\r", ["2 questions left"])
+    is_yes = screen(game).lines().any(line => line.contains("#1") and line.contains("  Yes  "))
+    press(game, if is_yes { "g2\r" } else { "g1\r" }, ["and it's safe"])
+    press(game, " ", ["Practice", "3 questions left"])
+    press(game, "\t", ["Liar       proved 1 of 1"])
+    quit(game)
+
+    again = restart()
+    press(again, "", ["Liar       proved 1 of 1", "Parrot     proved 0 of 1"])
+    press(again, " ", ["a Aria", "b Bea", "2 questions left", "Stars 0   Lanterns ●●●"])
+  })
+}
+
+fn saved() -> save.Save {
+  save.decode(read_file_bytes("S") else panic("there's no save")) else panic("it can't be read")
+}
+
+// The keys for a journey on island 1, where each letter proves, guesses or takes a wrong turn.
+fn keys_to_travel(turns: Str) -> Text {
+  var game = App.new(1), keys = ""
+  for turn in turns.chars {
+    case = game.journey.case
+    step = if turn == 'p' { keys_to_prove(case) } else { keys_to_guess(case, turn == 'g') }
+    _ = player.press(edit game, "{step} ")
+    keys.add("{step} ")
+  }
+
+  keys
+}
+
+test "the best journey is the one that reached the ship with the most stars" with scenarios {
+  set_time_limit(300s)
+  on_a_machine(() => {
+    for (turns, ending) in [
+      ("ppppppggg", "6 of 9 stars"),
+      ("wwpppppppgg", "7 of 9 stars"),
+      ("wwppppppppw", "8 of 9 stars"),
+      ("pppgggggg", "3 of 9 stars"),
+    ] {
+      game = start_afresh()
+      press(game, " {keys_to_travel(turns)}", [ending])
+      quit(game)
+    }
+
+    press(restart(), "", ["Best journey  7 stars and 1 lantern\n"])
+  })
+}
+
+fn expect_refused(complaint: Str) {
+  before = read_file_bytes("S")
+  game = start_command("--seed 1 --save S", has_terminal: true)
+  expect game.wait_for_exit(2s) == 1 and read_file_bytes("S") == before
+  expect "{game.stderr()}{game.terminal_output()}".contains("island: S {complaint}")
+}
+
+test "a file that isn't a save, or is in use, is refused and left as it was" with scenarios {
+  on_a_machine(() => {
+    quit_at_the_second_fork()
+    whole = read_file_bytes("S") else panic("there's no save")
+    for contents in [copy "hello".bytes, copy whole[..whole.size / 2], []] {
+      write_file("S", contents)
+      expect_refused("can't be read as a save")
+    }
+
+    write_file("S", whole)
+    game = restart()
+    expect_refused("is in use")
+    press(game, " b2\r", ["2 questions left"])
+    expect_refused("is in use")
+    expect not screen(game).contains("isn't being saved")
+  })
+}
+
+fn set_mode(path: Path, mode: Int) {
+  main_host().run_function(() => file_details.chmod(path, mode) catch _ { panic("chmod failed") })
+}
+
+test "in a folder that can't be written to, the game says so until a save works" with scenarios {
+  on_a_machine(() => {
+    write_file("locked/other", "")
+    set_mode("locked", 0o555)
+    game = start("--seed 1 --save locked/S", "ISLAND OF LYING GUIDES")
+    press(game, " ab1\r", ["Reef is safe?          Yes", "The game isn't being saved"])
+    press(game, "q", ["Leave the island?"])
+
+    // Esc stays, even if it's the key at which saving works again.
+    set_mode("locked", 0o755)
+    press(game, "{escape}x", ["[✗]unsafe"])
+    expect not screen(game).contains("isn't being saved")
+
+    // The frame that shows a move's result also says that it wasn't saved.
+    set_mode("locked", 0o555)
+    press(game, "a1\r", ["1 question left"])
+    expect screen(game).contains("isn't being saved")
+
+    // q tries once more, and needn't ask if that works.
+    set_mode("locked", 0o755)
+    quit(game)
+    press(start("--save locked/S", "THE CAMP"), " ", ["1 question left"])
+  })
+}
+
+test "with no journey under way, --seed starts its island, and the tallies stay" with scenarios {
+  on_a_machine(() => {
+    game = start("--seed 2 --save S", "ISLAND OF LYING GUIDES")
+    press(game, "\t3n", ["Enter ask"])
+    kill(game)
+    kill(start_afresh())
+    again = restart()
+    press(again, "", ["Wary       proved 0 of 1"])
+    press(again, " ", ["a Aria", "b Bea"])
+  })
+}
+
+test "with no save, a seed repeats its practice cases" with scenarios {
+  on_a_machine(() => {
+    screens = ["S", "T"].map(file => {
+      game = start("--seed 1 --save {file}", "ISLAND OF LYING GUIDES")
+      press(game, "\t4a1\rb2\rg1\r", ["another case"])
+      screen(game)
+    })
+
+    expect screens[0] == screens[1]
+  })
+}
+
+test "of two games that start at once, exactly one plays" with scenarios {
+  on_a_machine(() => {
+    if each(false, true) { quit(start_afresh()) }
+    games = simulate(only: [], () => {
+      started = [1, 2].map(seed => start_command("--seed {seed} --save S", has_terminal: true))
+      scenarios.wait(2s)
+      started
+    })
+
+    expect games.count(game => game.exit_code() == 1) == 1
+    winner = games.first_where(game => game.exit_code() is none) else panic("neither plays")
+    press(winner, " a1\r", ["2 questions left"])
+    expect saved().journey.case.visit.heard.size == 1
+  })
+}
+
+test "whatever fails, a result that was shown with no warning is in the save" with scenarios {
+  set_time_limit(300s)
+  on_a_machine(() => {
+    game = start_afresh()
+    press(game, " ab1\r", ["2 questions left"])
+    simulate(() => {
+      game.type_text("g1\r")
+      scenarios.wait(1s)
+    })
+
+    was_shown = screen(game).contains("A wrong turn:")
+    was_warned = screen(game).contains("isn't being saved")
+    scenarios.power_loss()
+    kept = saved().journey
+    expect kept.case.visit.heard.size == 1
+    expect kept.lanterns == 2 or was_warned or not was_shown
+  })
+}
