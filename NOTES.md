@@ -51,7 +51,7 @@
 - A journey is saved as soon as it starts, so a game that's quit at once still opens at the camp.
 - The notebook's cursor is saved with its marks. A question that was only typed or suggested isn't,
   and nor is a practice case or its explanation. Tab keeps the journey's half-typed question.
-- A save that failed is tried again after every key. If that works when `q` is pressed, it just quits.
+- A save that failed is tried again at every key. If that works when `q` is pressed, it just quits.
 - A save that's empty, cut short or changed in any way can't be read as a save. If some other file
   takes the save's place during a game, it's left alone, and the screen says that nothing is saved.
 - With no `--save` and no home folder, the game plays on, and says that it isn't being saved.
@@ -60,5 +60,6 @@
 - The camp never shows the number of a journey's island, since that would lead to its secrets.
 - Practice cases go on from where the save left them, so neither a restart nor `--seed` deals the
   same ones again. One may match the journey's case by chance, since avoiding that would be a clue.
+- Without `--seed`, practice starts from a random seed of its own, and not from the island's.
 - The help page is the same everywhere, so it speaks of stars and lanterns even during practice.
 - In a window that's too small, the game asks for a larger one, and takes no moves.

@@ -4,8 +4,9 @@ and each lies in one of the posted patterns. You have only so many questions, bu
 always enough.
 
     stet build
-    tmp/main              # a random island
+    tmp/main              # go on from the save, or start on a random island
     tmp/main --seed 1     # the same island every time
+    tmp/main --save FILE  # keep the game in another file
 
 It needs a UTF-8 terminal of at least 80 columns by 24 rows.
 
@@ -19,6 +20,7 @@ It needs a UTF-8 terminal of at least 80 columns by 24 rows.
 | Backspace, Esc | Take back the last key, or all of them. |
 | Arrows, Space, `x` | Move in the notebook, change a mark, or cross out. |
 | `n` | Get a nudge toward a sure question, and give up this fork's star. |
+| Tab | Go to the camp. |
 | `?`, `q` | Help, and quit. |
 
 Capitals work too, so Caps Lock makes no difference.
@@ -26,6 +28,31 @@ Capitals work too, so Caps Lock makes no difference.
 Prove a path safe before you take it, and you earn a star. A wrong turn costs one of your three
 lanterns, and is explained from what you heard. Each fork brings a new pattern, and the questions to
 spare run down from two to none.
+
+## The camp
+The camp shows your journey, your best one that reached the ship, and a practice tally for each fork.
+
+| Keys | |
+|-|-|
+| Space | Return to the journey. |
+| `j` | Start a new one. If one is under way, `j` again confirms, and Esc keeps it. |
+| `1` to `9` | Practice that fork, with nothing at stake. Tab leaves the case. |
+
+A practice case is tried from its first question, nudge or walk, and proved if it would have earned
+a star. `--seed N` never discards a journey that's under way: the camp opens, and `j` starts island N.
+
+## The save
+Every move and mark is saved before you see its result, so you can quit at any time. With a save,
+the game opens at the camp. Unless you give `--save FILE`, the save is the first of these whose
+variable is set:
+
+    $XDG_DATA_HOME/island-of-lying-guides/save
+    %LOCALAPPDATA%\island-of-lying-guides\save
+    $HOME/.local/share/island-of-lying-guides/save
+
+Missing folders are made. If the save can't be written, the screen says so, play goes on, and `q`
+asks first. If the file can't be read as a save, or another game is using it, the game says which,
+leaves it alone and exits with 1.
 
 ## How sure is it?
 **Proved**
@@ -46,19 +73,30 @@ spare run down from two to none.
 - A path earns a star exactly when the answers left only that path and no nudge was taken at that
   case. A lantern is lost exactly on a wrong turn, and never by taking the only path that's left.
   The journey ends when the third is lost or the ninth fork is passed, and no fork is skipped.
-- A journey counts as under way from its first question, nudge or walk until it ends. That `q` then
-  asks before quitting is only tested.
+- A journey counts as under way from its first question, nudge or walk until it ends. That `j` then
+  asks before giving it up is only tested.
+- A game that opens from a save has the journey, marks, best journey and tallies that it read there,
+  and those are what it puts in a save. The exception is `--seed`, which can replace only a journey
+  that isn't under way. The checks on a saved case refuse no real one, and change nothing in it.
+  Turning a save into bytes and back, and the file itself, are only tested.
+- The best journey changes only when the ninth fork is passed, and is then the better of the old one
+  and this one, by stars and then lanterns.
+- A practice case has its fork's allowance. It adds one to that fork's tried count at its first
+  question, walk or nudge that suggests something. It adds one to the proved count exactly when the
+  answers left only the path taken and there was no nudge. Dealing and leaving change no tally.
 - Two games at a fork that differ only in their secrets and seeds give the board the same things to
   draw. That stays so after any move, until an answer differs or a path is walked. The proof doesn't
-  cover the view's own code, which picks the screen, handles `?` and `q`, and calls the board.
+  cover the view's own code, which picks the screen, handles `?`, `q` and Tab, and calls the board.
 
 **Enforced by the compiler**
 - The code that draws a fork, and the code that writes a wrong turn's explanation, are given neither
   the case nor the seed.
+- The code that deals, plays and draws a practice case is given no journey, and the code that draws
+  the camp is given no case.
 - The view can ask a question, walk a path or get a nudge only in answer to a key that was pressed.
   It still holds the whole game and its seed, and that it gives nothing else away is only tested.
 
-**Checked whenever a case is made**
+**Checked whenever a case is made, or read from a save**
 - There's a sure plan within the allowance: one that finds the safe path whatever the secret is. The
   game finds it and plays it against every possible secret. It's proved that this misses no secret,
   and that no case can exist without passing.
@@ -78,6 +116,14 @@ spare run down from two to none.
   the notebook's marks beside them.
 - A capital does just what its small letter does, `Q` included. It's tested for every letter on each
   kind of screen, in the dialog and in a window that's too small.
+- A game that's restarted after every move plays as one that never stops, and a save from the first
+  release still opens. A save that's cut short or has any one bit changed is refused.
+- A result that's shown with no warning is in the save, through a kill, a power cut or a failing disk.
+  Of two games on one file, only one plays. A script kills the built game after each of nine forks.
+- Practice leaves the journey as it was, and looks the same whatever the journey's secret is. At the
+  first fork, its cases match the journey's about as often as chance would have it. No practice case
+  or explanation speaks of a star or a lantern.
+- The camp, the warning that the game isn't being saved, and when `q` asks first.
 - The ending is true of the journey, for every mix of crossings and lanterns.
 - The notebook, the help page, and how stars and lanterns are shown.
 
@@ -88,6 +134,7 @@ spare run down from two to none.
 | wording, proofs/ | What the posted words mean, and the longer proofs |
 | solver, case, climb | Finding a sure plan, holding the secret, and generating each stage's cases |
 | explain, debrief | The reasoning after a turn, and its wording |
-| journey, draft, notebook, app | The state of a game |
+| journey, practice, desk, draft, notebook, app | The state of a game |
+| save, save_file, keeper | A save's bytes, its locked file, and when it's read and written |
 | people, places, words, story | Personalities, names and prose |
-| view, board, island, page, ink, main | Keys and drawing |
+| view, board, camp, island, page, ink, main | Keys and drawing |

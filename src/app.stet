@@ -53,6 +53,9 @@ pub fn App.new(seed: Int) -> App {
 }
 
 pub fn App.saved(self) -> Save {
+  claim identical(result.journey, @journey) and identical(result.notebook, @desk.notebook)
+  claim result.best == @best and result.tallies == @practice.tallies
+
   Save {
     journey: @journey,
     notebook: @desk.notebook,
@@ -78,6 +81,17 @@ pub fn App.resumed(save: Save) -> App {
 
 // The game as it opens, given the save and the `--seed`, if there are any.
 pub fn App.launch(save: Save?, seed: Int?) -> App {
+  // Only `--seed` replaces a saved journey, and never one that's under way.
+  claim if save is some(kept) {
+    result.best == kept.best
+      and result.practice.tallies == kept.tallies
+      and if seed is none or kept.journey.is_under_way() {
+        result.is_at_camp
+          and identical(result.journey, kept.journey)
+          and identical(result.desk.notebook, kept.notebook)
+      }
+  }
+
   found = save else {
     // Without `--seed`, practice has a seed of its own, so it's no clue to the island's.
     return App {
@@ -175,6 +189,16 @@ pub fn App.confirm(edit self) {
     }
     :facing(route) => @journey.phase is :walked(taken, _) and taken == route
     :empty | :addressed(_) | :about(_, _) | :leaving => identical(@journey, old @journey)
+  }
+
+  // Only a journey that has just passed its last fork becomes the best, and none better is missed.
+  claim if old @desk.draft is :facing(_) and @journey.crossings.size == 9 {
+    stars = @journey.stars()
+    @best is some(best)
+      and (@best == old @best or (best.stars == stars and best.lanterns == @journey.lanterns))
+      and (best.stars > stars or (best.stars == stars and best.lanterns >= @journey.lanterns))
+  } else {
+    @best == old @best
   }
 
   // A wrong turn is explained from this fork's transcript and the path taken, and nothing else.

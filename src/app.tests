@@ -13,3 +13,8 @@ pub fn with_secret(app: App, secret: World, seed: Int) -> App {
 
 // The same game, whose next new journey is on this island.
 pub fn offering(app: App, seed: Int) -> App { App { ..app, offered_seed: seed } }
+
+test "without --seed, practice isn't drawn from the island's seed" {
+  app = App.launch(none, none)
+  expect app.practice.rng.stand_in() != Practice.new(app.journey.seed).rng.stand_in()
+}

@@ -44,6 +44,9 @@ pub Case is StandIn {
   }
 }
 
+// The checks above refuse no real case, and change nothing in one.
+pub proof fn reads_back(case: Case) { claim Case.from_stand_in(case.stand_in()) == case }
+
 // The secret, for other modules' claims. Code can't call a spec function.
 pub spec fn Case.world(self) -> World { @secret }
 

@@ -70,6 +70,8 @@ pub fn keep(edit app: App, retries: Bool) -> io.Error? {
 fn write(edit file: SaveFile, location: Location, contents: [u8]) {
   // A signal cancels the game, but a move that's been made still has to be saved.
   as_cleanup(() => {
+    // Check warns that the limits don't list this folder. They do let the folders on the way to a
+    // listed file be made, which test/run.stet tries in the built program.
     if not io.exists(location.file) { io.make_folders(location.folder) }
     file.write(location.file, contents)
   })

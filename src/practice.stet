@@ -8,7 +8,7 @@ import ./guides { Route }
 import ./journey
 import ./page { Page }
 import ./people { Party }
-import ./solver
+import ./solver { Plan }
 import ./words { Names }
 
 pub data Tally { tried: Size = 0, proved: Size = 0 }
@@ -39,6 +39,8 @@ pub type Practice {
   pub readonly drill: Drill? = none,
   pub desk: Desk = Desk.new(),
 }
+  // Dealing a case and leaving it count for nothing.
+  claim every pub method except [nudge, confirm] { @tallies == old @tallies }
 
 // A journey's stages draw from the streams 0 and up, so this one is apart from them all.
 const stream = -1
@@ -48,6 +50,11 @@ pub fn Practice.new(seed: Int) -> Practice { Practice { rng: random.stream(seed,
 pub fn Practice.resumed(tallies: Tallies, rng: Rng) -> Practice { Practice { tallies, rng } }
 
 pub fn Practice.deal(edit self, stage: Stage) {
+  claim @drill is some(drill)
+    and drill.names.stage == stage
+    and not drill.is_tried()
+    and drill.case.visit.allowance == stage.par + stage.spare
+
   names = Names { stage, party: Party.gather(edit @rng) }
   @drill = Drill { names, case: stage.generate(edit @rng) }
   @desk = Desk.new()
@@ -55,7 +62,30 @@ pub fn Practice.deal(edit self, stage: Stage) {
 
 pub fn Practice.leave(edit self) { @drill = none }
 
+// The step from `before` counted its case as tried if it had only just been, added `proved` to the
+// same tally, and left the other tallies alone.
+spec fn Practice.has_tallied(self, before: Practice, proved: Int) -> Bool {
+  before.drill is some(was) and @drill is some(now) and every at in 0..9 {
+    is_here = at == Int(was.names.stage)
+    is_first = is_here and now.is_tried() and not was.is_tried()
+    @tallies[at].tried == before.tallies[at].tried + (if is_first { 1 } else { 0 })
+      and @tallies[at].proved == before.tallies[at].proved + (if is_here { proved } else { 0 })
+  }
+}
+
 pub fn Practice.nudge(edit self) {
+  claim @has_tallied(old self, 0)
+
+  // A nudge that has a sure way to offer is never free, and an earlier one isn't forgotten.
+  claim old @drill is some(was) and @drill is some(now) and {
+    visit = was.case.visit
+    has_way = any plan: Plan {
+      plan.is_sure(visit.fork, visit.heard, visit.questions_left())
+    }
+
+    now.was_nudged == (was.was_nudged or has_way) and (now.is_tried() or not has_way)
+  }
+
   edit drill = @drill else panic("a case has been dealt")
   visit = drill.case.visit
   plan = solver.best_plan(visit.fork, visit.heard, visit.questions_left())
@@ -67,6 +97,14 @@ pub fn Practice.nudge(edit self) {
 
 // Asks the question or walks the path that's in the draft, if it's complete.
 pub fn Practice.confirm(edit self) {
+  spec earns_star = old @drill is some(was)
+    and old @desk.draft is :facing(route)
+    and was.case.visit.leaves_only(route)
+    and not was.was_nudged
+  claim @has_tallied(old self, if earns_star { 1 } else { 0 })
+  claim if old @desk.draft is :ready(_) | :facing(_) { @drill is some(now) and now.is_tried() }
+  claim old @drill is some(was) and @drill is some(now) and now.was_nudged == was.was_nudged
+
   edit drill = @drill else panic("a case has been dealt")
   edit tally = @tallies[Int(drill.names.stage)]
   was_tried = drill.is_tried()
