@@ -31,7 +31,7 @@ pub fn SaveFile.open(path: Path) -> SaveFile {
 // The file then has the old contents or the new, even after a crash. Fails with `busy` if another
 // game has it, and with `changed` if it holds something that this one hasn't seen.
 pub fn SaveFile.write(edit self, path: Path, contents: [u8]) {
-  if not io.exists(path) { return @replace(path, contents, :nothing) }
+  if io.stat(path) is none { return @replace(path, contents, :nothing) }
   is_ours = @locked is some(file) and is_at(file, path)
   if not is_ours {
     file = lock(path)

@@ -95,3 +95,9 @@ test "a power cut leaves the old save or the new, and the new if the write had r
   contents = save_file.contents
   expect contents == "two".bytes or (not is_saved and contents == "one".bytes)
 }
+
+test "a link to a save that hasn't been made yet is followed" {
+  file_details.make_symlink("S", "link")
+  _ = written("link", "one")
+  expect io.read_text("S") == "one"
+}
