@@ -236,6 +236,8 @@ test "of two games that start at once, exactly one plays" with scenarios {
       started
     })
 
+    // The simulation may hold one of them up until it ends.
+    scenarios.wait(1s)
     expect games.count(game => game.exit_code() == 1) == 1
     winner = games.first_where(game => game.exit_code() is none) else panic("neither plays")
     press(winner, " a1\r", ["2 questions left"])
