@@ -1,5 +1,6 @@
 // These tests run the real main on a simulated machine. The first eight are the ticket's cases.
 import file_details
+import sim
 import extra/tui
 import server/scenarios {
   HostProcess, becomes_true, main_host, read_file_bytes, start_command, write_file,
@@ -230,14 +231,15 @@ test "with no save, a seed repeats its practice cases" with scenarios {
 test "of two games that start at once, exactly one plays" with scenarios {
   on_a_machine(() => {
     if each(false, true) { quit(start_afresh()) }
+
+    // Either game may be held up at any step, but not for longer than the test waits.
+    sim.set_max_delay(50ms)
     games = simulate(only: [], () => {
       started = [1, 2].map(seed => start_command("--seed {seed} --save S", has_terminal: true))
       scenarios.wait(2s)
       started
     })
 
-    // The simulation may hold one of them up until it ends.
-    scenarios.wait(1s)
     expect games.count(game => game.exit_code() == 1) == 1
     winner = games.first_where(game => game.exit_code() is none) else panic("neither plays")
     press(winner, " a1\r", ["2 questions left"])
