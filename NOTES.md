@@ -1,10 +1,13 @@
 # Notes
 
 ## Open questions about the spec
-- Does a journey reach the ship when its ninth path proves safe, or only once that explanation is
-  left? It counts from the walk, so a new journey started in between can't cost me my best one.
-- When saving fails, does `q` always ask, or only during a journey "as today"? It asks unless there's
-  nothing at all to lose: no journey under way or ended, no best journey and no tally.
+- What should `5` do while the Parrot is picked? Thunder Falls has two guides and always posts the
+  Yeasayer. If the Yeasayer is asked first and the other guide is the Parrot, every answer is Yes,
+  whichever path is safe. Such a case would break rule 2, and any other would break rule 12 or lose
+  the fork's shape. So nothing is dealt, and the camp says why.
+- May a pick make a case harder than its fork usually is? It does only where it must, and the
+  allowance stays as it is, so there's one question fewer to spare. That's the Yeasayer at fork 1,
+  the Yeasayer, Fox or Parrot at fork 2, and the Rival, Yeasayer or Parrot at fork 6.
 
 ## Rules that must always hold
 1. Every fork has exactly one safe path, and it doesn't move while I'm there.
@@ -24,6 +27,9 @@
    nudge or lantern, I lose no star, and the safe path doesn't move.
 10. Practice never changes my journey, or tells me anything about its secrets.
 11. A file that can't be read as a save, or that another running game is using, is left untouched.
+12. While a pattern is picked, I'm never dealt a practice case that doesn't post it.
+13. A pick never changes my journey's cases. With none picked, practice deals just what it did before
+    there were picks.
 
 ## Other rules
 - A case's one answer is its safe path. Who follows which pattern may stay unknown.
@@ -38,7 +44,8 @@
 - A guide's personality is drawn apart from their pattern, and only changes the wording.
 - From the fifth fork on, one more pattern may be posted than there are guides. The screen says so.
 - The allowance is the fewest questions that are sure to be enough, plus the stage's spare ones.
-  That fewest number never falls from one fork to the next.
+  That fewest number never falls from one fork to the next. The picks listed above are the only
+  exceptions, and no pick makes a case easier.
 - A wrong turn leads to a new case at the same stage, and the third ends the journey. Who followed
   which pattern is revealed only after a right turn.
 - A seed fixes each fork's first case, and those that follow wrong turns there, whatever was done at
@@ -48,6 +55,9 @@
   they prove is the puzzle.
 - The notebook has no effect on the game, and is cleared for each case.
 - A journey is under way from its first question, nudge or walk until its ending is shown.
+- A journey reaches the ship at its ninth safe walk, before that explanation is left.
+- While saving fails, `q` asks first unless there's nothing at all to lose: no journey under way or
+  ended, no best journey and no tally.
 - A journey is saved as soon as it starts, so a game that's quit at once still opens at the camp.
 - The notebook's cursor is saved with its marks. A question that was only typed or suggested isn't,
   and nor is a practice case or its explanation. Tab keeps the journey's half-typed question.
@@ -61,5 +71,8 @@
 - Practice cases go on from where the save left them, so neither a restart nor `--seed` deals the
   same ones again. One may match the journey's case by chance, since avoiding that would be a clue.
 - Without `--seed`, practice starts from a random seed of its own, and not from the island's.
+- Patterns are posted in the order that a journey meets them, whichever one is picked.
+- A fork that can't be dealt with the pick uses up no practice case. The camp says so until the pick
+  changes, a case is dealt or Tab is pressed.
 - The help page is the same everywhere, so it speaks of stars and lanterns even during practice.
 - In a window that's too small, the game asks for a larger one, and takes no moves.
