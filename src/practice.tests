@@ -69,3 +69,38 @@ test "a seed repeats its practice cases, and they match its journey's no more th
   // The first fork has four secrets. Avoiding the journey's would give it away as well.
   expect matches.size == 3 and matches.all((_, count) => 70 <= count <= 130)
 }
+
+// Who has come, what's posted, the safe path and each guide's pattern.
+fn Practice.summary(self) -> Text {
+  drill = @drill else panic("no case is dealt")
+  fork = drill.case.visit.fork
+  for route in fork.routes() {
+    :safe(cast) = drill.case.walk(route) else continue
+    guides = fork.guides().map(guide => "{drill.names.guide(guide)}={cast[Int(guide)].key}")
+    return "{fork.posted.map(it => "{it.key}").join("")} {route + 1} {guides.join(" ")}"
+  }
+
+  panic("one path is safe")
+}
+
+// What seed 1 dealt at each fork in turn, in the last release that had no picks.
+const usual_deals = [
+  "hl 2 Ada=l Basil=h",
+  "hs 1 Amos=s Bram=h",
+  "hlw 2 Aria=h Basil=w Cato=l",
+  "hlr 1 Amos=l Basil=r Cato=h",
+  "lry 2 Ada=y Bea=l",
+  "lst 3 Aria=s Basil=l Cobb=t",
+  "wryf 1 Amos=y Bram=w Cato=r",
+  "rtfm 1 Amos=r Basil=m Cobb=f",
+  "srfp 2 Ada=r Bea=p Cato=s Drum=f",
+]
+
+test "practice deals the cases that it always has" {
+  set_time_limit(120s)
+  var practice = Practice.new(1)
+  for at, stage in Stage.all {
+    practice.deal(stage)
+    expect practice.summary() == usual_deals[at]
+  }
+}
