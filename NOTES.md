@@ -5,9 +5,10 @@
   Yeasayer. If the Yeasayer is asked first and the other guide is the Parrot, every answer is Yes,
   whichever path is safe. Such a case would break rule 2, and any other would break rule 12 or lose
   the fork's shape. So nothing is dealt, and the camp says why.
-- May a pick make a case harder than its fork usually is? It does only where it must, and the
-  allowance stays as it is, so there's one question fewer to spare. That's the Yeasayer at fork 1,
-  the Yeasayer, Fox or Parrot at fork 2, and the Rival, Yeasayer or Parrot at fork 6.
+- What if no case with the pick is exactly as hard as its fork usually is? The case then takes one
+  more question to be sure of, out of the usual allowance, so there's one fewer to spare. That's the
+  Yeasayer at fork 1, the Yeasayer, Fox or Parrot at fork 2, Honest at fork 5, and the Rival,
+  Yeasayer or Parrot at fork 6.
 
 ## Rules that must always hold
 1. Every fork has exactly one safe path, and it doesn't move while I'm there.

@@ -35,30 +35,49 @@ fn selections(patterns: [Pattern], count: Size) -> List<List<Pattern>> {
   found
 }
 
-// The forks that have this stage's shape. Some are too easy for it, and some too hard.
-fn Stage.candidates(self) -> List<Fork> {
-  selections(Pattern.all[..Int(@debut)], @posted - 1).map(others => {
-    Fork { guide_count: @guides, route_count: @routes, posted: others + [@debut] }
+// The forks that have this stage's shape, and post `pick` as well as its debut. Some are too easy
+// for it, and some too hard.
+fn Stage.candidates(self, pick: Pattern) -> List<Fork> {
+  required: List<Pattern> = if pick == @debut { [pick] } else { [pick, @debut] }
+  earlier = Pattern.all[..Int(@debut)].filter(it => it != pick)
+  selections(earlier, @posted - required.size).map(others => {
+    posted = Pattern.all.filter(it => required.has(it) or others.has(it))
+    Fork { guide_count: @guides, route_count: @routes, posted }
   })
 }
 
-// The best plan for the fork, if it's exactly as hard as this stage should be.
-fn Stage.plan_at_par(self, fork: Fork) -> Plan? {
-  plan = try solver.best_plan(fork, [], @par)
-  if plan.length() == @par { plan } else { none }
+// The best plan for the fork, if it takes exactly this many questions.
+fn plan_taking(questions: Size, fork: Fork) -> Plan? {
+  plan = try solver.best_plan(fork, [], questions)
+  if plan.length() == questions { plan } else { none }
 }
 
-// The secret is drawn last, and evenly from every world, so the posted patterns are no clue to it.
+// A journey's case, which is always at par.
 pub fn Stage.generate(self, edit rng: Rng) -> Case {
   claim result.visit.heard.is_empty() and result.visit.allowance == @par + @spare
 
-  var forks = @candidates()
-  rng.shuffle(edit forks)
-  for fork in forks {
-    plan = @plan_at_par(fork) else continue
-    secret = rng.choice(fork.worlds()) else panic("a fork has a pattern for each guide")
-    return Case.checked(fork, @allowance(), plan, secret) else panic("the solver's plan is sound")
+  @generate_posting(@debut, edit rng) else panic("each stage has a fork at its par")
+}
+
+// A case that posts `pick`. It's at par if it can be, and otherwise uses up as few of the spare
+// questions as it can. It's none if the allowance isn't enough for any, as with the Parrot at the
+// falls.
+// The secret is drawn last, and evenly from every world, so the posted patterns are no clue to it.
+pub fn Stage.generate_posting(self, pick: Pattern, edit rng: Rng) -> Case? {
+  claim if result is some(case) {
+    case.visit.heard.is_empty() and case.visit.allowance == @par + @spare
   }
 
-  panic("each stage has a fork at its par")
+  var forks = @candidates(pick)
+  rng.shuffle(edit forks)
+  for questions in @par..=@allowance() {
+    for fork in forks {
+      plan = plan_taking(questions, fork) else continue
+      secret = rng.choice(fork.worlds()) else panic("a fork has a pattern for each guide")
+      case = Case.checked(fork, @allowance(), plan, secret) else panic("the solver's plan is sound")
+      return case
+    }
+  }
+
+  none
 }

@@ -1,6 +1,6 @@
 // Reads an explanation back, as the player would, and holds each sentence against the model. A line
 // that it doesn't know fails the test, so nothing can be said that isn't checked.
-import random
+import random { Rng }
 import ./climb { Stage }
 import ./debrief
 import ./explain
@@ -231,6 +231,20 @@ fn check_right_turn(visit: Visit, names: Names, secret: World) {
   reader.check_other_findings(secret.safe)
 }
 
+// Checks every turn at the fork, after each number of some random questions.
+fn check_turns(fork: Fork, names: Names, edit rng: Rng) {
+  allowance = names.stage.allowance()
+  secret = rng.choice(model.worlds(fork)) else panic("a fork has worlds")
+  heard = model.transcript(secret, rng.sample(fork.questions(), allowance))
+  for count in 0..=heard.size {
+    visit = Visit { fork, allowance, heard: heard[..count] }
+    check_right_turn(visit, names, secret)
+    for taken in fork.routes() {
+      if taken != secret.safe { check_wrong_turn(visit, names, taken) }
+    }
+  }
+}
+
 test "every sentence after a turn is true, at each stage and after each number of questions" {
   set_time_limit(300s)
   stage = each(Stage.all)
@@ -238,14 +252,17 @@ test "every sentence after a turn is true, at each stage and after each number o
   for _ in 0..4 {
     names = Names { stage, party: Party.gather(edit rng) }
     fork = stage.generate(edit rng).visit.fork
-    secret = rng.choice(model.worlds(fork)) else panic("a fork has worlds")
-    heard = model.transcript(secret, rng.sample(fork.questions(), stage.allowance()))
-    for count in 0..=heard.size {
-      visit = Visit { fork, allowance: stage.allowance(), heard: heard[..count] }
-      check_right_turn(visit, names, secret)
-      for taken in fork.routes() {
-        if taken != secret.safe { check_wrong_turn(visit, names, taken) }
-      }
-    }
+    check_turns(fork, names, edit rng)
+  }
+}
+
+test "every sentence is true too when a pattern is picked from a later fork" {
+  set_time_limit(300s)
+  stage = each(Stage.all)
+  var rng = random.new(Int(stage))
+  for pick in Pattern.all[Int(stage.debut) + 1..] {
+    if (stage, pick) == (:falls, :parrot) { continue }  // It has no fair case.
+    case = stage.generate_posting(pick, edit rng) else panic("no case was made")
+    check_turns(case.visit.fork, Names { stage, party: Party.gather(edit rng) }, edit rng)
   }
 }
