@@ -7,7 +7,8 @@ limits src/main.stet
 
   // Each of these could tell a case's secret, if it were tried on a copy or compared with a guess.
   only src/climb, src/case may use src/case.Case.checked
-  only src/journey, src/practice may use src/case.Case.ask, src/case.Case.walk, src/climb.Stage.generate
+  only src/journey, src/practice may use src/case.Case.ask, src/case.Case.walk
+  only src/journey may use src/climb.Stage.generate
   only src/climb, src/practice may use src/climb.Stage.generate_posting
   only src/app may use src/journey.Journey.new, src/journey.Journey.ask, src/journey.Journey.walk
   only src/view may use src/app.App.confirm, src/practice.Practice.confirm

@@ -4,7 +4,7 @@ import ./case { Case }
 import ./climb { Stage }
 import ./debrief
 import ./desk { Desk, Sight }
-import ./guides { Route }
+import ./guides { Pattern, Route }
 import ./journey
 import ./page { Page }
 import ./people { Party }
@@ -37,6 +37,10 @@ pub type Practice {
   pub readonly tallies: Tallies = [Tally {}; 9],
   pub readonly rng: Rng,
   pub readonly drill: Drill? = none,
+  // The pattern that every case has to post. It isn't saved.
+  pub readonly pick: Pattern? = none,
+  // The stage that was just asked for, if it has no fair case with the pick.
+  pub readonly refused: Stage? = none,
   pub desk: Desk = Desk.new(),
 }
   // Dealing a case and leaving it count for nothing.
@@ -49,18 +53,41 @@ pub fn Practice.new(seed: Int) -> Practice { Practice { rng: random.stream(seed,
 
 pub fn Practice.resumed(tallies: Tallies, rng: Rng) -> Practice { Practice { tallies, rng } }
 
-pub fn Practice.deal(edit self, stage: Stage) {
-  claim @drill is some(drill)
-    and drill.names.stage == stage
-    and not drill.is_tried()
-    and drill.case.visit.allowance == stage.par + stage.spare
+// Picks the pattern, or clears the pick if it's that one already.
+pub fn Practice.toggle_pick(edit self, pattern: Pattern) {
+  require @drill is none
 
-  names = Names { stage, party: Party.gather(edit @rng) }
-  @drill = Drill { names, case: stage.generate(edit @rng) }
+  @pick = if @pick == pattern { none } else { pattern }
+  @refused = none
+}
+
+// Deals a case that posts the pick. If the stage has none, no case is in hand afterward.
+pub fn Practice.deal(edit self, stage: Stage) {
+  claim if @drill is some(drill) {
+    drill.names.stage == stage
+      and not drill.is_tried()
+      and drill.case.visit.allowance == stage.par + stage.spare
+  }
+
+  // A refusal mustn't change the cases to come, so this draws from a copy.
+  var rng = @rng
+  names = Names { stage, party: Party.gather(edit rng) }
+  case = stage.generate_posting(@pick else stage.debut, edit rng) else {
+    @drill = none
+    @refused = stage
+    return
+  }
+
+  @rng = rng
+  @drill = Drill { names, case }
+  @refused = none
   @desk = Desk.new()
 }
 
-pub fn Practice.leave(edit self) { @drill = none }
+pub fn Practice.leave(edit self) {
+  @drill = none
+  @refused = none
+}
 
 // The step from `before` counted its case as tried if it had only just been, added `proved` to the
 // same tally, and left the other tallies alone.

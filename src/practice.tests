@@ -96,11 +96,47 @@ const usual_deals = [
   "srfp 2 Ada=r Bea=p Cato=s Drum=f",
 ]
 
-test "practice deals the cases that it always has" {
+test "with no pick, a cleared one or the fork's own pattern, practice deals what it always has" {
   set_time_limit(120s)
+  way = each("none", "cleared", "own")
   var practice = Practice.new(1)
   for at, stage in Stage.all {
+    if way != "none" { practice.toggle_pick(stage.debut) }
+    if way == "cleared" { practice.toggle_pick(stage.debut) }
     practice.deal(stage)
     expect practice.summary() == usual_deals[at]
+    practice.leave()
   }
+}
+
+test "a pick is posted beside the fork's own pattern in case after case, which are all tallied" {
+  set_time_limit(120s)
+  (stage, pick) = each(
+    (Stage.landing, Pattern.yeasayer),
+    (Stage.falls, Pattern.honest),
+    (Stage.ruins, Pattern.parrot),
+    (Stage.ridge, Pattern.seesaw),
+  )
+  var practice = Practice.new(1)
+  practice.toggle_pick(pick)
+  for count in 1..=5 {
+    practice.deal(stage)
+    posted = practice.case().visit.fork.posted
+    expect posted.has(pick) and posted.has(stage.debut) and posted.size == stage.posted
+    practice.type_keys(keys_to_prove(practice.case()))
+    expect practice.tallies[Int(stage)] == Tally { tried: count, proved: count }
+  }
+}
+
+test "the Parrot at the falls deals nothing, and changes no tally or later case" {
+  var practice = Practice.new(1)
+  practice.toggle_pick(:parrot)
+  practice.deal(:falls)
+  expect practice.drill is none and practice.refused == :falls and practice.pick == :parrot
+  expect practice.tallies == Practice.new(1).tallies
+
+  practice.toggle_pick(:parrot)
+  expect practice.refused is none
+  practice.deal(:landing)
+  expect practice.summary() == usual_deals[0]
 }
