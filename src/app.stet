@@ -145,6 +145,8 @@ pub fn App.camp(self) -> Camp {
     best: @best,
     tallies: @practice.tallies,
     offered_seed: @offered_seed,
+    pick: @practice.pick,
+    refused: @practice.refused,
   }
 }
 

@@ -1,22 +1,27 @@
 // The camp, where a journey can be left for practice. It's given neither a case nor a journey's
 // seed.
 import ./climb { Stage }
-import ./ink { faint, gold, plain, run, strong }
+import ./guides { Pattern }
+import ./ink { bad, faint, gold, plain, run, strong }
 import ./journey { Progress, Score }
 import ./page { Page }
 import ./places
 import ./practice { Tallies }
+import ./words
 
 // Where the journey has got to, or how it ended.
 pub type Standing = on_the_way | crossed | stranded
 
-// All that the camp is drawn from. `offered_seed` is an island that the player asked for by number.
+// All that the camp is drawn from. `offered_seed` is an island that the player asked for by number,
+// and `refused` is a stage that was asked for and has no fair case with the `pick`.
 pub data Camp {
   standing: Standing,
   progress: Progress,
   best: Score?,
   tallies: Tallies,
   offered_seed: Int?,
+  pick: Pattern?,
+  refused: Stage?,
 }
 
 pub fn Camp.page(self) -> Page {
@@ -38,7 +43,38 @@ pub fn Camp.page(self) -> Page {
     ])
   }
 
+  @add_patterns(edit page)
   page
+}
+
+// With an offer and a refusal, the last of these rows is the last that fits at 80 by 24.
+fn Camp.add_patterns(self, edit page: Page) {
+  hint: Text = if @pick is some(pick) {
+    "Each practice case posts it. Press {pick.key} again to clear it."
+  } else {
+    "Press a pattern's letter to meet it in each practice case."
+  }
+
+  page.add("")
+  page.add_runs("", [
+    run("Picked: {@pick?.title else "none"}".pad_end(18), strong),
+    run(hint, faint),
+  ])
+  for row in Pattern.all.chunks(5) {
+    page.add_runs("  ", row.flat_map(pattern => {
+      [
+        run("{pattern.key} ", gold),
+        run(pattern.title.pad_end(12), if pattern == @pick { gold } else { plain }),
+      ]
+    }))
+  }
+
+  if @refused is some(stage) and @pick is some(pick) {
+    page.add(
+      "Fork {Int(stage) + 1} has no case with {words.role(pick)} that can be solved without luck.",
+      bad,
+    )
+  }
 }
 
 fn Camp.journey_summary(self) -> Text {

@@ -1,5 +1,6 @@
 import ./app { App }
 import ./case { Case }
+import ./guides { Pattern }
 import ./journey
 import ./player { escape, keys_to_guess, keys_to_prove }
 
@@ -143,10 +144,93 @@ test "practice leaves the journey alone, and looks the same whatever the journey
   var twin = app.with_secret(game, other else panic("either path could be safe"), 2)
 
   // Space isn't pressed at the camp, where it would return to the journey.
-  keys = ["\t1", "\t2", "\t3", "a1\r", "ab2\r", "n", "n\r", "g1\r", "g2\r", "x", " ", "??", "b"]
+  keys = [
+    "\t1", "\t2", "\t3", "\tf1", "\ty2", "\tp53", "a1\r", "ab2\r", "n", "n\r", "g1\r", "g2\r", "x",
+    " ", "??", "b",
+  ]
   for key in ["\t1"] + presses.first_items(30).map(index => keys[index % keys.size]) {
     expect player.press(edit game, key).runs() == player.press(edit twin, key).runs()
   }
 
   expect press(edit game, "\t ") == fork and journey.is_same(game.journey, before)
+}
+
+test "a pattern's letter picks it, another replaces the pick, and the same one clears it" {
+  pattern = each(Pattern.all)
+  var game = App.new(1)
+  camp = press(edit game, "\t")
+  expect camp.contains("Picked: none") and camp.contains("{pattern.key} {pattern.title}")
+  other = if pattern == :fox { "w" } else { "f" }
+  for keys in ["{pattern.key}", "{other}{pattern.key.upper_ascii()}"] {
+    expect press(edit game, keys).contains("Picked: {pattern.title} ")
+    expect press(edit game, "{pattern.key}") == camp
+  }
+}
+
+test "a letter picks nothing in a dialog, on another screen or in a window that's too small" {
+  (keys, size) = each(
+    ("\tj", (80, 24)),
+    ("\tq", (80, 24)),
+    ("\t?", (80, 24)),
+    ("\t1", (80, 24)),
+    ("\t1g1\r", (80, 24)),
+    ("\t ", (80, 24)),
+    ("\t", (79, 24)),
+  )
+  var game = App.new(1)
+  game.save_problem = "the disk is full"
+  _ = press(edit game, "a1\r\tt{keys}")
+  for letter in "hlswrytfmpTF".chars {
+    _ = player.press(edit game, "{letter}", size)
+    expect game.practice.pick == :touchy
+  }
+}
+
+test "the camp fits at 80 by 24 with the offer, the warning, the patterns and a refusal" {
+  var game = app.offering(app.starting_at(:dunes, 1), Int.min_value())
+  game.save_problem = "the disk is full"
+  screen = press(edit game, "\t" + each("", "y", "p5"))
+  rows = screen.lines().map(line => "{line.trim()}")
+  page = game.camp().page().text().lines().map(line => "{line.trim()}")
+  expect rows[..page.size] == page and rows[22].starts_with("The game isn't being saved")
+  expect screen.contains("j will start island") and screen.contains("p Parrot")
+  expect press(edit game, "\x1b[B") == screen
+}
+
+test "the camp says why 5 deals nothing with the Parrot, until the player does something else" {
+  refusal = "Fork 5 has no case with the Parrot that can be solved without luck."
+  var game = App.new(1)
+  camp = press(edit game, "\tp5")
+  expect camp.contains("THE CAMP") and camp.contains("Picked: Parrot") and camp.contains(refusal)
+  expect not press(edit game, each("p", "f", "1\t", " \t")).contains("without luck")
+}
+
+test "whatever keys are pressed, a practice case posts the pick, and no journey's case changes" (
+  seed: Int,
+  presses: List<u8>,
+) {
+  set_time_limit(120s)
+  var game = App.new(seed), unpicked = copy game, pick: Pattern? = none
+  keys = ["\t", "\t1", "\t2", "\t5", "\t ", "g1\r ", "g2\r "]
+  for index in presses.first_items(30) {
+    // Enter would start a random island.
+    if game.journey.phase is :crossed | :stranded { break }
+    if index % 3 == 0 {
+      pattern = Pattern.all[index / 3 % Pattern.all.size]
+      pick = if pick == pattern { none } else { pattern }
+      _ = press(edit game, "\t{pattern.key}")
+      _ = press(edit unpicked, "\t")
+    } else {
+      key = keys[index / 3 % keys.size]
+      _ = press(edit game, key)
+
+      // After a refusal, only one game would have a case for the next keys.
+      _ = press(edit unpicked, if game.practice.refused is none { key } else { "\t" })
+    }
+
+    expect game.practice.pick == pick and journey.is_same(game.journey, unpicked.journey)
+    if game.practice.drill is some(drill) and pick is some(picked) {
+      expect drill.case.visit.fork.posted.has(picked)
+    }
+  }
 }

@@ -9,6 +9,7 @@ import ./case
 import ./climb { Stage }
 import ./desk { Desk }
 import ./fork { Visit }
+import ./guides { Pattern }
 import ./ink
 import ./journey
 import ./practice { Practice }
@@ -99,6 +100,10 @@ fn show_camp(edit app: App) {
     + ink.key("?", "help")
   app.camp().page().show("camp", keys, app.warning())
   if ui.is_pressed(:char(' ')) { app.is_at_camp = false }
+  for pattern in Pattern.all {
+    if is_letter_pressed(pattern.key) { app.practice.toggle_pick(pattern) }
+  }
+
   for at, digit in "123456789".char_list() {
     if ui.is_pressed(:char(digit)) { app.practice.deal(Stage.all[at]) }
   }

@@ -189,7 +189,7 @@ test "q quits at once from every screen while the game is being saved, and other
 }
 
 test "every screen says that the game isn't being saved, and hides nothing to say it" {
-  for keys in played[..] + ["?", "\t9", "\t8abl"] {
+  for keys in played[..] + ["?", "\t9", "\t8abl", "\tp5"] {
     lines = unsaved_screen_after(keys).lines().map(line => "{line}")
     changed = screen_after(keys).lines().filter(line => not lines.has("{line}"))
     expect lines.any(line => line.contains("The game isn't being saved: the disk is full"))
@@ -243,6 +243,8 @@ test "on every screen, a capital does just what its small letter does" {
     ("a1\r?q", "Leave the island?"),
     ("\t", "THE CAMP"),
     ("a1\r\t", "THE CAMP"),
+    ("\tt", "Picked: Touchy"),
+    ("\tp5", "without luck"),
     ("a1\r\tj", "Start a new journey?"),
     ("\t2", "Practice"),
     ("\t2ab", "or follows a pattern"),
@@ -282,8 +284,10 @@ test "no keys can make the game panic, at any size" (
     "1",
     "2",
     "3",
+    "5",
     "h",
     "l",
+    "p",
     "g",
     "n",
     "x",
