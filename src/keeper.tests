@@ -1,4 +1,5 @@
-// These tests run the real main on a simulated machine. The first eight are the ticket's cases.
+// These tests run the real main on a simulated machine. The first eight are the cases of the ticket
+// for saving.
 import file_details
 import sim
 import extra/tui
@@ -9,16 +10,16 @@ import ./journey { Journey }
 import ./main
 import ./player { escape, keys_to_guess, keys_to_prove }
 
-fn on_a_machine(scene: fn()) { scenarios.run(main.main, autostart: false, scene) }
+pub fn on_a_machine(scene: fn()) { scenarios.run(main.main, autostart: false, scene) }
 
-fn screen(game: HostProcess) -> Text {
+pub fn screen(game: HostProcess) -> Text {
   var pane = tui.Pane.new(80, 24, 0)
   _ = pane.push(game.terminal_output().bytes)
   pane.frame(0).text()
 }
 
 // Types the keys, and returns as soon as the screen has all of the texts.
-fn press(game: HostProcess, keys: Str, texts: [Str]) {
+pub fn press(game: HostProcess, keys: Str, texts: [Str]) {
   game.type_text(keys)
   _ = becomes_true(2s, () => texts.all(text => screen(game).contains(text)))
   for text in texts { expect screen(game).contains(text) }
@@ -30,11 +31,11 @@ fn start(arguments: Str, opening: Str) -> HostProcess {
   game
 }
 
-fn start_afresh() -> HostProcess { start("--seed 1 --save S", "ISLAND OF LYING GUIDES") }
+pub fn start_afresh() -> HostProcess { start("--seed 1 --save S", "ISLAND OF LYING GUIDES") }
 
-fn restart() -> HostProcess { start("--save S", "THE CAMP") }
+pub fn restart() -> HostProcess { start("--save S", "THE CAMP") }
 
-fn quit(game: HostProcess) {
+pub fn quit(game: HostProcess) {
   game.type_text("q")
   expect game.wait_for_exit(2s) == 0
 }

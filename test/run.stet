@@ -14,9 +14,9 @@ fn shows(screen: tui.Pane, text: Str) -> Bool { screen.frame(0).text().contains(
 
 // Plays the program's output on `screen`, which is a terminal emulator, until that shows one of
 // `texts`.
-fn wait_for(terminal: net.Conn, edit screen: tui.Pane, texts: [Str]) {
+fn wait_for(terminal: net.Conn, edit screen: tui.Pane, texts: [Str], limit: Duration = 10s) {
   while screen.is_updating() or not texts.any(text => shows(screen, text)) {
-    output = tasks.limit_waits(10s, () => terminal.next()) catch _ { none }
+    output = tasks.limit_waits(limit, () => terminal.next()) catch _ { none }
     _ = screen.push(output else panic("it didn't show {texts}, but {screen.frame(0).text()}"))
   }
 }
@@ -84,6 +84,12 @@ fn finish(program: system.Setting, save: Path) {
   wait_for(terminal, edit screen, ["Best journey  0 stars and 3 lanterns"])
   terminal.add("9".bytes)
   wait_for(terminal, edit screen, ["Parrot   Repeats"])
+
+  // Of all picks, this one has the most unfair cases to search past: 22 of 28, at worst.
+  terminal.add("\ty9".bytes)
+  wait_for(terminal, edit screen, ["Yeasayer Always says Yes"], limit: 30s)
+  terminal.add("\tp5".bytes)
+  wait_for(terminal, edit screen, ["Fork 5 has no case with the Parrot"])
   terminal.add("\t  ".bytes)
   wait_for(terminal, edit screen, ["You've crossed the island"])
   terminal.add("q".bytes)
