@@ -37,9 +37,16 @@ The camp shows your journey, your best one that reached the ship, and a practice
 | Space | Return to the journey. |
 | `j` | Start a new one. If one is under way, `j` again confirms, and Esc keeps it. |
 | `1` to `9` | Practice that fork, with nothing at stake. Tab leaves the case. |
+| `h` `l` `s` `w` `r` `y` `t` `f` `m` `p` | Pick that pattern to practice. The same letter again clears the pick. |
 
 A practice case is tried from its first question, nudge or walk, and proved if it would have earned
 a star. `--seed N` never discards a journey that's under way: the camp opens, and `j` starts island N.
+
+While a pattern is picked, every practice case posts it beside the fork's own pattern, with the
+fork's usual allowance. A few picks leave one question fewer to spare, and NOTES.md lists them. Fork
+5 has no case with the Parrot that can be solved without luck, so the camp says so and deals
+nothing. The Yeasayer at fork 9 can take a few seconds to deal. The pick outlasts a new journey, and
+isn't saved.
 
 ## The save
 Every move and mark is saved before you see its result, so you can quit at any time. With a save,
@@ -84,6 +91,12 @@ leaves it alone and exits with 1.
 - A practice case has its fork's allowance. It adds one to that fork's tried count at its first
   question, walk or nudge that suggests something. It adds one to the proved count exactly when the
   answers left only the path taken and there was no nudge. Dealing and leaving change no tally.
+- While a pattern is picked, any practice case that's dealt posts it and the fork's own pattern, and
+  nothing else that a journey hasn't met by then. It has the fork's number of guides and paths. That
+  a case is dealt at all, and how many patterns it posts, are only tested.
+- Picking a pattern replaces the pick, or clears it if it's the same. Dealing, playing and leaving a
+  case keep the pick, and so does a new journey. Neither picking nor a refused deal uses up a case.
+  Which key picks what, and when, is only tested.
 - Two games at a fork that differ only in their secrets and seeds give the board the same things to
   draw. That stays so after any move, until an answer differs or a path is walked. The proof doesn't
   cover the view's own code, which picks the screen, handles `?`, `q` and Tab, and calls the board.
@@ -93,6 +106,7 @@ leaves it alone and exits with 1.
   the case nor the seed.
 - The code that deals, plays and draws a practice case is given no journey, and the code that draws
   the camp is given no case.
+- A journey's code can't ask for a case with a picked pattern.
 - The view can ask a question, walk a path or get a nudge only in answer to a key that was pressed.
   It still holds the whole game and its seed, and that it gives nothing else away is only tested.
 
@@ -103,7 +117,10 @@ leaves it alone and exits with 1.
 
 **Only tested**
 - Every stage can always produce a case, and its par is the fewest questions that are sure to be
-  enough. The tests win every case that can be generated.
+  enough. So can every pick at every fork but the Parrot at the fifth, at par or one question above.
+  The tests win every case that can be generated, with any pick or none.
+- With no pick, or the fork's own, seed 1 deals the same practice case at each fork as it did before
+  there were picks. A journey has the same cases whatever is picked, and the pick isn't in the save.
 - Secrets are drawn evenly, and apart from the guides' personalities. Each is tested at one stage.
 - A seed gives the same cases whatever the player did at earlier forks. It's tested up to the sixth.
 - The keys can make every question that a plan may need.
@@ -123,7 +140,8 @@ leaves it alone and exits with 1.
 - Practice leaves the journey as it was, and looks the same whatever the journey's secret is. At the
   first fork, its cases match the journey's about as often as chance would have it. No practice case
   or explanation speaks of a star or a lantern.
-- The camp, the warning that the game isn't being saved, and when `q` asks first.
+- The camp, which fits at 80 by 24, the warning that the game isn't being saved, and when `q` asks
+  first.
 - The ending is true of the journey, for every mix of crossings and lanterns.
 - The notebook, the help page, and how stars and lanterns are shown.
 

@@ -158,6 +158,8 @@ pub fn App.make_camp(edit self) {
 
 // Gives up the journey, and goes to the first fork of a new one.
 pub fn App.start_journey(edit self) {
+  claim @practice.pick == old @practice.pick
+
   journey = Journey.new(@offered_seed else random_seed())
   self = App { journey, best: @best, practice: @practice, save_problem: @save_problem }
 }

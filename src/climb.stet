@@ -24,8 +24,22 @@ pub fn Stage.next(self) -> Stage? { Stage.all.get(Int(self) + 1).map(stage => st
 
 pub fn Stage.allowance(self) -> Size { @par + @spare }
 
+// The fork has this stage's guides and paths. It posts `pick` and the debut, and nothing else that
+// a journey hasn't met by then.
+pub spec fn Stage.can_post(self, fork: Fork, pick: Pattern) -> Bool {
+  fork.guide_count == @guides
+    and fork.route_count == @routes
+    and fork.posted.has(pick)
+    and fork.posted.has(@debut)
+    and every pattern in fork.posted { pattern == pick or Int(pattern) <= Int(@debut) }
+}
+
 // Every way to pick `count` of the patterns, keeping their order.
 fn selections(patterns: [Pattern], count: Size) -> List<List<Pattern>> {
+  claim every selection in result {
+    every pattern in selection { patterns.has(pattern) }
+  }
+
   if count == 0 { return [[]] }
   var found = List<List<Pattern>>()
   for at, last in patterns {
@@ -38,12 +52,23 @@ fn selections(patterns: [Pattern], count: Size) -> List<List<Pattern>> {
 // The forks that have this stage's shape, and post `pick` as well as its debut. Some are too easy
 // for it, and some too hard.
 fn Stage.candidates(self, pick: Pattern) -> List<Fork> {
+  claim every fork in result { @can_post(fork, pick) }
+
   required: List<Pattern> = if pick == @debut { [pick] } else { [pick, @debut] }
-  earlier = Pattern.all[..Int(@debut)].filter(it => it != pick)
+  earlier = Pattern.all.filter(it => Int(it) < Int(@debut) and it != pick)
   selections(earlier, @posted - required.size).map(others => {
-    posted = Pattern.all.filter(it => required.has(it) or others.has(it))
-    Fork { guide_count: @guides, route_count: @routes, posted }
+    Fork {
+      guide_count: @guides,
+      route_count: @routes,
+      posted: in_order_met(others + copy required),
+    }
   })
+}
+
+fn in_order_met(patterns: [Pattern]) -> List<Pattern> {
+  claim every pattern: Pattern { result.has(pattern) == patterns.has(pattern) }
+
+  Pattern.all.filter(pattern => patterns.has(pattern))
 }
 
 // The best plan for the fork, if it takes exactly this many questions.
@@ -65,7 +90,9 @@ pub fn Stage.generate(self, edit rng: Rng) -> Case {
 // The secret is drawn last, and evenly from every world, so the posted patterns are no clue to it.
 pub fn Stage.generate_posting(self, pick: Pattern, edit rng: Rng) -> Case? {
   claim if result is some(case) {
-    case.visit.heard.is_empty() and case.visit.allowance == @par + @spare
+    case.visit.heard.is_empty()
+      and case.visit.allowance == @par + @spare
+      and @can_post(case.visit.fork, pick)
   }
 
   var forks = @candidates(pick)

@@ -46,6 +46,10 @@ pub type Practice {
   // Dealing a case and leaving it count for nothing.
   claim every pub method except [nudge, confirm] { @tallies == old @tallies }
 
+  // I'm never at a case that doesn't post my pick, and only I change that pick.
+  claim if @pick is some(pick) and @drill is some(drill) { drill.case.visit.fork.posted.has(pick) }
+  claim every pub method except [toggle_pick] { @pick == old @pick }
+
 // A journey's stages draw from the streams 0 and up, so this one is apart from them all.
 const stream = -1
 
@@ -56,6 +60,10 @@ pub fn Practice.resumed(tallies: Tallies, rng: Rng) -> Practice { Practice { tal
 // Picks the pattern, or clears the pick if it's that one already.
 pub fn Practice.toggle_pick(edit self, pattern: Pattern) {
   require @drill is none
+  claim if old @pick == pattern { @pick is none } else { @pick == pattern }
+
+  // Picking and clearing use up none of the cases to come.
+  claim identical(@rng, old @rng)
 
   @pick = if @pick == pattern { none } else { pattern }
   @refused = none
@@ -67,9 +75,16 @@ pub fn Practice.deal(edit self, stage: Stage) {
     drill.names.stage == stage
       and not drill.is_tried()
       and drill.case.visit.allowance == stage.par + stage.spare
+      and stage.can_post(drill.case.visit.fork, @pick else stage.debut)
   }
 
-  // A refusal mustn't change the cases to come, so this draws from a copy.
+  // A refusal is never silent, and uses up none of the cases to come.
+  claim if @drill is none {
+    @refused == stage and identical(@rng, old @rng)
+  } else {
+    @refused is none
+  }
+
   var rng = @rng
   names = Names { stage, party: Party.gather(edit rng) }
   case = stage.generate_posting(@pick else stage.debut, edit rng) else {
