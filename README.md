@@ -62,44 +62,58 @@ asks first. If the file can't be read as a save, or another game is using it, th
 leaves it alone and exits with 1.
 
 ## How sure is it?
+A *sure plan* is a way of questioning that finds the safe path with the questions that are left,
+whichever path that is and whoever follows which pattern.
+
 **Proved**
-- A case has exactly one safe path, and each guide has a different posted pattern. Asking, nudging
-  and walking change neither.
-- The words of a guide's pattern, read strictly, leave none of their answers open, and every answer
-  is the one that those words call for. The proof takes the meaning of each sentence from
-  src/wording.stet, which was written by hand. That the words reach the screen is only tested.
-- A question that the fork allows is answered exactly when there's one left, and uses up one. A
-  refused question uses up none, and nor does a draft or a nudge.
-- A sure plan, put to the guides one question at a time, is never refused, and leaves exactly one
-  path open, which is the safe one.
-- Whatever a nudge offers is the first step of a sure plan, and the search for one gives up only if
-  there's none. For the explanation's advice, it finds the last point at which there was one.
-- A path is found to be ruled out only if no assignment of the patterns fits the answers with that
-  path safe. The argument then has a case for every assignment, and each case is true. When a path
-  is found possible, the example does fit. These proofs stop before anything is put into words.
-- A path earns a star exactly when the answers left only that path and no nudge was taken at that
-  case. A lantern is lost exactly on a wrong turn, and never by taking the only path that's left.
-  The journey ends when the third is lost or the ninth fork is passed, and no fork is skipped.
-- A journey counts as under way from its first question, nudge or walk until it ends. That `j` then
-  asks before giving it up is only tested.
-- A game that opens from a save has the journey, marks, best journey and tallies that it read there,
-  and those are what it puts in a save. The exception is `--seed`, which can replace only a journey
-  that isn't under way. The checks on a saved case refuse no real one, and change nothing in it.
-  Turning a save into bytes and back, and the file itself, are only tested.
-- The best journey changes only when the ninth fork is passed, and is then the better of the old one
+
+These proofs are about the game's rules. That each key makes the right move, and that the screen
+shows the result in the right words, is only tested.
+
+At any fork, whether on a journey or in a practice case:
+- A case has exactly one safe path, and each guide has a different posted pattern.
+- A pattern's words, read strictly, settle every answer, and its guide gives that answer. The proof
+  takes the meaning of each sentence from src/wording.stet, which was written by hand.
+- If you follow a sure plan, none of its questions is refused, and the answers leave only the safe
+  path. The search for such a plan gives up only if there's none.
+- An explanation rules a path out only if the answers can't fit that path being safe. Its argument
+  covers every way that the guides could share the patterns, and each step is true. If it says that
+  a path could be safe, its example fits the answers.
+- An explanation's advice on what to ask comes from the last point at which there was a sure plan.
+
+On a journey (practice cases follow the first four rules too, but that isn't proved):
+- Asking, nudging and walking change neither the safe path nor any guide's pattern.
+- A question that the fork allows is answered exactly when you have one left, and uses up one.
+  Typing a question, having one refused and taking a nudge use up none.
+- Whatever a nudge offers is the first step of a sure plan.
+- Until you walk a path, what the fork's screen is drawn from tells nothing of the secret but the
+  answers. The code that picks the screen, and handles `?`, `q` and Tab, is only tested.
+- You earn a star exactly when the answers left only the path that you took, and you had no nudge at
+  that case. You lose a lantern exactly on a wrong turn, and never by taking the only path left.
+- The journey ends once you've lost the third lantern or passed the ninth fork. No fork is skipped.
+- A journey counts as under way from its first question, nudge or walk until its ending.
+- The best journey changes only when you pass the ninth fork. It's then the better of the old one
   and this one, by stars and then lanterns.
-- A practice case has its fork's allowance. It adds one to that fork's tried count at its first
-  question, walk or nudge that suggests something. It adds one to the proved count exactly when the
-  answers left only the path taken and there was no nudge. Dealing and leaving change no tally.
-- While a pattern is picked, any practice case that's dealt posts it and the fork's own pattern, and
-  nothing else that a journey hasn't met by then. It has the fork's number of guides and paths. That
-  a case is dealt at all, and how many patterns it posts, are only tested.
-- Picking a pattern replaces the pick, or clears it if it's the same. Dealing, playing and leaving a
-  case keep the pick, and so does a new journey. Neither picking nor a refused deal uses up a case.
-  Which key picks what, and when, is only tested.
-- Two games at a fork that differ only in their secrets and seeds give the board the same things to
-  draw. That stays so after any move, until an answer differs or a path is walked. The proof doesn't
-  cover the view's own code, which picks the screen, handles `?`, `q` and Tab, and calls the board.
+
+In practice cases:
+- A case has its fork's number of guides, paths and questions.
+- A case adds one to its fork's tried count at your first question, walk or nudge that suggests
+  something. It adds one to the proved count exactly when the answers left only the path that you
+  took, and you had no nudge. Dealing a case changes no tally.
+- While a pattern is picked, any case that's dealt posts it and the fork's own pattern. Any others
+  are ones that a journey meets before that fork. That a case is dealt at all, and how many patterns
+  it posts, are only tested.
+- Picking a pattern replaces the pick, or clears it if it's the same one. Neither picking nor a
+  refused deal uses up a case.
+- The pick outlasts dealing a case, playing it and starting a new journey. That the pick and the
+  tallies outlast Tab is only tested.
+
+With a save:
+- Once a save has been read, the game opens with its journey, marks, best journey and tallies. Only
+  `--seed` replaces the journey, and never one that's under way.
+- The game hands those same four things over to be saved. The checks on a saved case refuse no real
+  one, and change nothing in it. Finding, reading and writing the file, and leaving other files
+  alone, are only tested.
 
 **Enforced by the compiler**
 - The code that draws a fork, and the code that writes a wrong turn's explanation, are given neither
@@ -111,9 +125,8 @@ leaves it alone and exits with 1.
   It still holds the whole game and its seed, and that it gives nothing else away is only tested.
 
 **Checked whenever a case is made, or read from a save**
-- There's a sure plan within the allowance: one that finds the safe path whatever the secret is. The
-  game finds it and plays it against every possible secret. It's proved that this misses no secret,
-  and that no case can exist without passing.
+- There's a sure plan within the allowance. The game finds it and plays it against every possible
+  secret. It's proved that this misses no secret, and that no case can exist without passing.
 
 **Only tested**
 - Every stage can always produce a case, and its par is the fewest questions that are sure to be
