@@ -61,3 +61,51 @@ of the whole folder, and `--save` with a link that's somewhere else.
   nothing, and the camp says why. No other pair of fork and pick was refused.
 - **Is the wait for the Yeasayer at fork 9 all right?** Over 40 deals it was about 0.6 s as a rule,
   and 1.9 s at most. The screen doesn't say that the game is working meanwhile.
+
+## 2027-01-06, a second review, at 36dc014
+One small bug, in how a key is read. None was found in the explanations, the endings or the notebook.
+The code hasn't changed since the review above, so its two bugs still stand.
+
+### What was tried
+All of it was on the built program.
+- 804 practice explanations, at random forks with random picks, 480 of them after a wrong turn. Each
+  was read off the screen, and its verdict, examples and steps agreed with a separate model of the
+  guides. So did 589 pieces of advice on what to ask. No nudge or explanation took over 0.3 s.
+- Eight whole journeys on one save, with wrong turns, nudges and luck, which reached every ending.
+  The game was killed and restarted at each explanation, new case and ending, and came back to the
+  same screen. The best journey was right after each.
+- Every notebook cell at every fork, in six window sizes on either side of the layout's changes.
+  Scrolling, one dialog over the other, and dialogs in a window that's too small.
+- Ctrl-Z with `fg`, `bg` and `kill`, a closed terminal, no terminal, several values of TERM, other
+  codes for Enter and Backspace, and bad options.
+- 150 kills during a stream of saves, and 1,500 second games started while the first kept saving.
+  The save always opened, no stray file was left, and every second game was refused.
+- Data folders that were empty strings, relative, or reached through `..`, and the save's folder
+  removed or renamed during a game.
+
+Not tried: saves blocked by file permissions, disks with no locks, and Windows.
+
+### Bug 3: Backspace does nothing in a terminal that sends it as Ctrl-H
+**Input.** Use a terminal whose Backspace key sends the byte 0x08, and says so by `stty erase ^H` or
+by TERM=vt100. In any other terminal, Ctrl-H sends that byte. S doesn't exist.
+1. Start with `--seed 1 --save S`. Press Space and `a b 1 Enter`, which proves path 2.
+2. Press `g 1` by mistake. The screen offers "Backspace undo".
+3. Press Backspace, `2` and Enter.
+
+**Right answer.** The traveler takes the Cove and earns a star, since README.md and the help page say
+that Backspace takes back the last key. That's what happens where the key sends 0x7F.
+
+**What it did.** It ignored Backspace, and then `2`. The prompt stayed at "Take the Reef?", and Enter
+took the Reef and lost a lantern. A player who notices the prompt can get out by Esc.
+
+### For the owner to decide
+- **Should a key that isn't on offer be ignored without a word?** Enter then acts on the earlier
+  choice, which the prompt does show. `g 1 g 2 Enter` walks path 1, and `n b 2 Enter` spends a
+  question on the nudge's suggestion, and not on the one that was typed.
+- **Should an explanation point to the first answer that doesn't fit?** It may point to a later one,
+  and take the earlier answers as heard, even where the supposed guides couldn't have given them.
+  The reasoning is sound, but 84 of the 947 steps would look wrong to a player who replays the talk
+  from the first answer. With `--seed 1` and no save, press Tab, `p`, `1`, `a b 2 Enter` (No),
+  `b 1 Enter` (Yes) and `g 1 Enter`. Were the Reef safe, it says, "No matter who follows which
+  pattern, Basil would have lied at #2 and said No." But with Ada the Liar and Basil the Parrot, Ada
+  would have said Yes at #1, and Basil would have repeated it.
