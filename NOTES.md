@@ -1,14 +1,7 @@
 # Notes
 
 ## Open questions about the spec
-- What should `5` do while the Parrot is picked? Thunder Falls has two guides and always posts the
-  Yeasayer. If the Yeasayer is asked first and the other guide is the Parrot, every answer is Yes,
-  whichever path is safe. Such a case would break rule 2, and any other would break rule 12 or lose
-  the fork's shape. So nothing is dealt, and the camp says why.
-- What if no case with the pick is exactly as hard as its fork usually is? The case then takes one
-  more question to be sure of, out of the usual allowance, so there's one fewer to spare. That's the
-  Yeasayer at fork 1, the Yeasayer, Fox or Parrot at fork 2, Honest at fork 5, and the Rival,
-  Yeasayer or Parrot at fork 6.
+None.
 
 ## Rules that must always hold
 1. Every fork has exactly one safe path, and it doesn't move while I'm there.
@@ -45,8 +38,11 @@
 - A guide's personality is drawn apart from their pattern, and only changes the wording.
 - From the fifth fork on, one more pattern may be posted than there are guides. The screen says so.
 - The allowance is the fewest questions that are sure to be enough, plus the stage's spare ones.
-  That fewest number never falls from one fork to the next. The picks listed above are the only
+  That fewest number never falls from one fork to the next. The eight picks below are the only
   exceptions, and no pick makes a case easier.
+- Eight picks take one more question to be sure of, out of the usual allowance, so there's one fewer
+  to spare. That's the Yeasayer at fork 1, the Yeasayer, Fox or Parrot at fork 2, Honest at fork 5,
+  and the Rival, Yeasayer or Parrot at fork 6.
 - A wrong turn leads to a new case at the same stage, and the third ends the journey. Who followed
   which pattern is revealed only after a right turn.
 - A seed fixes each fork's first case, and those that follow wrong turns there, whatever was done at
@@ -54,11 +50,13 @@
 - A lucky guess passes the fork, with no star. A nudge that has no sure way to offer costs nothing.
 - A nudge costs the star even when the answers have already proved the path, since working out what
   they prove is the puzzle.
+- A key that isn't on offer does nothing, and Enter does what the prompt shows.
 - The notebook has no effect on the game, and is cleared for each case.
 - A journey is under way from its first question, nudge or walk until its ending is shown.
 - A journey reaches the ship at its ninth safe walk, before that explanation is left.
 - While saving fails, `q` asks first unless there's nothing at all to lose: no journey under way or
   ended, no best journey and no tally.
+- Ctrl-C quits at once, even while saving fails.
 - A journey is saved as soon as it starts, so a game that's quit at once still opens at the camp.
 - The notebook's cursor is saved with its marks. A question that was only typed or suggested isn't,
   and nor is a practice case or its explanation. Tab keeps the journey's half-typed question.
