@@ -116,9 +116,9 @@ test "practice is tallied and saved, and leaves the journey alone" with scenario
   })
 }
 
-fn saved() -> save.Save {
-  save.decode(read_file_bytes("S") else panic("there's no save")) else panic("it can't be read")
-}
+fn save_bytes() -> List<u8> { read_file_bytes("S") else panic("there's no save") }
+
+fn saved() -> save.Save { save.decode(save_bytes()) else panic("it can't be read") }
 
 // The keys for a journey on island 1, where each letter proves, guesses or takes a wrong turn.
 fn keys_to_travel(turns: Str) -> Text {
@@ -161,7 +161,7 @@ fn expect_refused(complaint: Str) {
 test "a file that isn't a save, or is in use, is refused and left as it was" with scenarios {
   on_a_machine(() => {
     quit_at_the_second_fork()
-    whole = read_file_bytes("S") else panic("there's no save")
+    whole = save_bytes()
     for contents in [copy "hello".bytes, copy whole[..whole.size / 2], []] {
       write_file("S", contents)
       expect_refused("can't be read as a save")
@@ -264,5 +264,53 @@ test "whatever fails, a result that was shown with no warning is in the save" wi
     kept = saved().journey
     expect kept.case.visit.heard.size == 1
     expect kept.lanterns == 2 or was_warned or not was_shown
+  })
+}
+
+// Does something to the machine's files, as the player might in another terminal.
+fn in_a_shell(command: fn() fails io.Error) {
+  main_host().run_function(() => command() catch e { panic("the command failed: {e}") })
+}
+
+fn overwrite_save(contents: [u8]) { in_a_shell(() => save_file.overwrite("S", contents)) }
+
+fn reach_the_second_fork(options: Str = "--save S") -> HostProcess {
+  game = start("--seed 1 {options}", "ISLAND OF LYING GUIDES")
+  press(game, " ab1\rg2\r ", ["fork 2 of 9"])
+  game
+}
+
+const camp_at_the_second_fork = "fork 2 of 9, with 1 star and 3 lanterns"
+
+test "a backup that's copied over the save during a game is left alone" with scenarios {
+  on_a_machine(() => {
+    quit(reach_the_second_fork("--save B"))
+    backup = read_file_bytes("B") else panic("there's no backup")
+    game = start("--seed 2 --save S", "ISLAND OF LYING GUIDES")
+    press(game, " ", ["3 questions left"])
+    overwrite_save(backup)
+    press(game, "a1\r", ["2 questions left", "The game isn't being saved"])
+    press(game, "q", ["Leave the island?"])
+    quit(game)
+    expect save_bytes() == backup
+    press(restart(), "", [camp_at_the_second_fork])
+  })
+}
+
+test "saving stops while the save holds something else, and resumes once it's back" with scenarios {
+  on_a_machine(() => {
+    game = start("--seed 2 --save S", "ISLAND OF LYING GUIDES")
+    press(game, " ", ["3 questions left"])
+    ours = save_bytes()
+    other = each(copy "my notes\n".bytes, List<u8>(), concat([ours, "!"]))
+    overwrite_save(other)
+    press(game, "a1\r", ["2 questions left", "The game isn't being saved"])
+    expect save_bytes() == other
+
+    overwrite_save(ours)
+    game.type_text(escape)
+    expect becomes_true(2s, () => not screen(game).contains("isn't being saved"))
+    kill(game)
+    press(restart(), " ", ["#1 ", "2 questions left"])
   })
 }

@@ -101,3 +101,10 @@ test "a link to a save that hasn't been made yet is followed" {
   _ = written("link", "one")
   expect io.read_text("S") == "one"
 }
+
+// As `cp` and `>` do, this keeps the file and changes what it holds.
+pub fn overwrite(path: Path, contents: [u8]) {
+  file = io.open_to_write(path)
+  file.resize(0)
+  file.write_at(0, contents)
+}
