@@ -108,3 +108,56 @@ pub fn overwrite(path: Path, contents: [u8]) {
   file.resize(0)
   file.write_at(0, contents)
 }
+
+// What another program may leave at the path, given what the game last read or wrote there.
+pub type Contents = same | emptied | cut_short | added_to | one_bit_off(at: u8) | other(List<u8>)
+
+fn Contents.given(self, ours: [u8]) -> List<u8> {
+  var theirs = copy ours
+  match self {
+    :same => {}
+    :emptied => theirs.clear()
+    :cut_short => theirs.truncate(ours.size - 1)
+    :added_to => theirs.push('\n')
+    :one_bit_off(at) => theirs[at % ours.size] ^= 1
+    :other(contents) => theirs = contents
+  }
+
+  theirs
+}
+
+pub type Meddling = remove | copy_over(Contents) | move_over(Contents)
+
+pub fn Meddling.apply(self, path: Path, ours: [u8]) {
+  match self {
+    :remove => io.remove(path)
+    :copy_over(contents) => overwrite(path, contents.given(ours))
+    :move_over(contents) => io.save(path, contents.given(ours))
+  }
+}
+
+fn held_at(path: Path) -> List<u8>? {
+  if io.exists(path) { io.read(path) } else { none }
+}
+
+test "a write replaces nothing but what this game last read or wrote, whatever others do" (
+  was_read: Bool,
+  rounds: List<List<Meddling>>,
+) {
+  var ours = copy "the first save".bytes
+  if was_read { io.save("S", ours) }
+  var file = if was_read { SaveFile.open("S") } else { written("S", "the first save") }
+  for round, meddlings in rounds {
+    for meddling in meddlings { meddling.apply("S", ours) }
+    found = held_at("S")
+    next = copy "save {round}".bytes
+    if found is none or found == ours {
+      file.write("S", next)
+      expect held_at("S") == next
+      ours = next
+    } else {
+      expect file.write("S", next) fails io.Error { reason: :changed, .. }
+      expect held_at("S") == found
+    }
+  }
+}
