@@ -24,6 +24,8 @@ None.
 12. While a pattern is picked, I'm never dealt a practice case that doesn't post it.
 13. A pick never changes my journey's cases. With none picked, practice deals just what it did before
     there were picks.
+14. If the save holds anything but what this game last read or wrote there, the game leaves it alone.
+    README.md gives the limit for a change that's made at the very moment of saving.
 
 ## Other rules
 - A case's one answer is its safe path. Who follows which pattern may stay unknown.
@@ -61,8 +63,7 @@ None.
 - The notebook's cursor is saved with its marks. A question that was only typed or suggested isn't,
   and nor is a practice case or its explanation. Tab keeps the journey's half-typed question.
 - A save that failed is tried again at every key. If that works when `q` is pressed, it just quits.
-- A save that's empty, cut short or changed in any way can't be read as a save. If some other file
-  takes the save's place during a game, it's left alone, and the screen says that nothing is saved.
+- A save that's empty, cut short or changed in any way can't be read as a save.
 - With no `--save` and no home folder, the game plays on, and says that it isn't being saved.
 - The island that `--seed` offers at the camp is the next new journey of that run, whether `j` or the
   ending's Enter starts it. The offer isn't saved.

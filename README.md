@@ -61,6 +61,11 @@ Missing folders are made. If the save can't be written, the screen says so, play
 asks first. If the file can't be read as a save, or another game is using it, the game says which,
 leaves it alone and exits with 1.
 
+If the save comes to hold anything else during a game, as when you copy a backup over it, the game
+leaves it alone and says that it isn't being saved. Saving resumes if it again holds just what this
+game last saved. The game looks just before each save, so a change can still be lost if it's made in
+the moment that the new save takes to reach the disk.
+
 ## How sure is it?
 A *sure plan* is a way of questioning that finds the safe path with the questions that are left,
 whichever path that is and whoever follows which pattern.

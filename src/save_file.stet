@@ -32,14 +32,21 @@ pub fn SaveFile.open(path: Path) -> SaveFile {
 // game has it, and with `changed` if it holds something that this one hasn't seen.
 pub fn SaveFile.write(edit self, path: Path, contents: [u8]) {
   if io.stat(path) is none { return @replace(path, contents, :nothing) }
-  is_ours = @locked is some(file) and is_at(file, path)
-  if not is_ours {
-    file = lock(path)
-    if @contents != file.read_all(max_bytes) { fail io.error(path, :changed) }
-    @locked = file
-  }
-
+  @verify(path)
   @replace(path, contents, :writable)
+}
+
+// Fails unless the file holds what was last read or written. If it's a copy, this locks it.
+fn SaveFile.verify(edit self, path: Path) {
+  // The lock only keeps other games out, so a file that has it may still have been written to.
+  if @locked is some(held) and is_at(held, path) { return @compare(held) }
+  file = lock(path)
+  @compare(file)
+  @locked = file
+}
+
+fn SaveFile.compare(self, file: io.File) {
+  if @contents != file.read_all(max_bytes) { fail file.error(:changed) }
 }
 
 // This is `io.save`, but it locks the new file before that gets its name. Otherwise a second game
