@@ -314,3 +314,34 @@ test "saving stops while the save holds something else, and resumes once it's ba
     press(restart(), " ", ["#1 ", "2 questions left"])
   })
 }
+
+test "q writes a save that has gone, and needn't ask" with scenarios {
+  on_a_machine(() => {
+    game = reach_the_second_fork()
+    in_a_shell(() => io.remove("S"))
+    quit(game)
+    expect read_file_bytes("S") is not none
+    press(restart(), "", [camp_at_the_second_fork])
+  })
+}
+
+test "q asks first if something else is in the save's place, and leaves it" with scenarios {
+  on_a_machine(() => {
+    game = reach_the_second_fork()
+    other = each("", "my notes\n")
+    if other == "" { overwrite_save(other) } else { in_a_shell(() => io.save("S", other)) }
+    press(game, "q", ["Leave the island?", "This journey won't be saved."])
+    quit(game)
+    expect save_bytes() == other.bytes
+  })
+}
+
+test "q asks first if a save that has gone can't be written again" with scenarios {
+  on_a_machine(() => {
+    game = reach_the_second_fork("--save locked/S")
+    in_a_shell(() => io.remove("locked/S"))
+    set_mode("locked", 0o555)
+    press(game, "q", ["Leave the island?", "The game isn't being saved"])
+    quit(game)
+  })
+}
