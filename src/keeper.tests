@@ -345,3 +345,46 @@ test "q asks first if a save that has gone can't be written again" with scenario
     quit(game)
   })
 }
+
+// The keys that lead from the second fork to each kind of screen, and something that it shows.
+const ways_to_screens = [
+  ("a1\rb", "Ask if a path is safe"),
+  ("?", "Show this page."),
+  ("g1\r", "A wrong turn"),
+  ("g1\r ".repeat(3), "Your last lantern goes out"),
+  ("\t", "THE CAMP"),
+  ("\tj", "Start a new journey?"),
+  ("\t1n", "Enter ask"),
+  ("\t1g1\r", "another case"),
+]
+
+test "on any screen, q quits without asking just when it leaves everything in the save" (
+  place: u8,
+  is_window_too_small: Bool,
+  meddlings: List<save_file.Meddling>,
+  is_capital: Bool,
+) with scenarios {
+  set_time_limit(300s)
+  on_a_machine(() => {
+    game = reach_the_second_fork()
+    (keys, landmark) = ways_to_screens[place % ways_to_screens.size]
+    press(game, keys, [landmark])
+    if is_window_too_small {
+      game.resize(60, 20)
+      press(game, "", ["Make the window"])
+    }
+
+    everything = save_bytes()
+    in_a_shell(() => for meddling in meddlings { meddling.apply("S", everything) })
+    found = read_file_bytes("S")
+    key = if is_capital { "Q" } else { "q" }
+    if found is none or found == everything {
+      game.type_text(key)
+      expect game.wait_for_exit(2s) == 0 and read_file_bytes("S") == everything
+    } else {
+      press(game, key, ["Leave the island?", "won't be saved"])
+      quit(game)
+      expect read_file_bytes("S") == found
+    }
+  })
+}
