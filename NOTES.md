@@ -26,6 +26,7 @@ None.
     there were picks.
 14. If the save holds anything but what this game last read or wrote there, the game leaves it alone.
     README.md gives the limit for a change that's made at the very moment of saving.
+15. When `q` quits without asking, all that I have to lose is in the save.
 
 ## Other rules
 - A case's one answer is its safe path. Who follows which pattern may stay unknown.
@@ -62,7 +63,8 @@ None.
 - A journey is saved as soon as it starts, so a game that's quit at once still opens at the camp.
 - The notebook's cursor is saved with its marks. A question that was only typed or suggested isn't,
   and nor is a practice case or its explanation. Tab keeps the journey's half-typed question.
-- A save that failed is tried again at every key. If that works when `q` is pressed, it just quits.
+- The save is looked at before every key. One that failed or has gone is written again, and one that
+  holds something else brings up the warning. If saving works when `q` is pressed, it just quits.
 - A save that's empty, cut short or changed in any way can't be read as a save.
 - With no `--save` and no home folder, the game plays on, and says that it isn't being saved.
 - The island that `--seed` offers at the camp is the next new journey of that run, whether `j` or the

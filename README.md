@@ -57,14 +57,15 @@ variable is set:
     %LOCALAPPDATA%\island-of-lying-guides\save
     $HOME/.local/share/island-of-lying-guides/save
 
-Missing folders are made. If the save can't be written, the screen says so, play goes on, and `q`
-asks first. If the file can't be read as a save, or another game is using it, the game says which,
-leaves it alone and exits with 1.
+Missing folders are made, and a save that has gone is written again at your next key, even if that's
+`q`. If the save can't be written, the screen says so, play goes on, and `q` asks first. If the file
+can't be read as a save, or another game is using it, the game says which, leaves it alone and exits
+with 1.
 
 If the save comes to hold anything else during a game, as when you copy a backup over it, the game
-leaves it alone and says that it isn't being saved. Saving resumes if it again holds just what this
-game last saved. The game looks just before each save, so a change can still be lost if it's made in
-the moment that the new save takes to reach the disk.
+leaves it alone and says that it isn't being saved, and `q` asks first. Saving resumes if it again
+holds just what this game last saved. The game looks just before each save, so a change can still be
+lost if it's made in the moment that the new save takes to reach the disk.
 
 ## How sure is it?
 A *sure plan* is a way of questioning that finds the safe path with the questions that are left,

@@ -42,18 +42,20 @@ pub fn load(take location: Location?, seed: Int?) -> (Keeper, App) {
 
 // Makes the first save. Of two games that start with no file, this lets only one go on.
 pub fn begin(edit app: App) {
-  if keep(edit app, retries: false) is some(e) and e.reason is :busy | :exists | :changed {
+  if keep(edit app, makes_sure: false) is some(e) and e.reason is :busy | :exists | :changed {
     fail Refusal.in_use(e.path)
   }
 }
 
-// Saves the game if it has changed since the last try, or if that failed and this `retries`. It
-// tells the app how that went, and returns the disk's error if there was one.
-pub fn keep(edit app: App, retries: Bool) -> io.Error? {
+// Saves the game if it has changed since the last try. If this `makes_sure`, it also saves if that
+// try failed, or the file has gone or changed since. It tells the app how that went, and returns
+// the disk's error if there was one.
+pub fn keep(edit app: App, makes_sure: Bool) -> io.Error? {
   var keeper = Saves.lend() else panic("only one save is made at a time")
   var failure: io.Error? = none
   contents = app.saved().encode()
-  if keeper.last_tried != contents or (retries and app.save_problem is not none) {
+  is_unsaved = makes_sure and (app.save_problem is not none or not keeper.is_file_intact())
+  if keeper.last_tried != contents or is_unsaved {
     keeper.last_tried = contents
     if keeper.location is some(location) {
       write(edit keeper.file, location, contents) catch e { failure = e }
@@ -65,6 +67,12 @@ pub fn keep(edit app: App, retries: Bool) -> io.Error? {
 
   Saves.put_back(keeper)
   failure
+}
+
+fn Keeper.is_file_intact(edit self) -> Bool {
+  location = @location else return false
+  @file.verify(location.file) catch _ { return false }
+  true
 }
 
 fn write(edit file: SaveFile, location: Location, contents: [u8]) {

@@ -388,3 +388,11 @@ test "on any screen, q quits without asking just when it leaves everything in th
     }
   })
 }
+
+test "q needn't write or ask if the save already holds everything" with scenarios {
+  on_a_machine(() => {
+    game = reach_the_second_fork()
+    set_mode("S", 0o444)
+    quit(game)
+  })
+}

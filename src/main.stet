@@ -35,15 +35,15 @@ fn save_location(given: cli.File?) -> Location? {
 
 // The library paints a frame only after this has returned, so a move is saved before it's seen.
 fn show_and_save(edit app: App) {
-  // A key is offered here in one pass, and may be handled in a later one, so every pass saves.
-  var has_key = false
+  // This comes before the view gets the key, so `q` goes by what the file holds now.
   ui.intercept_keys(_ => {
-    has_key = true
+    _ = keeper.keep(edit app, makes_sure: true)
     false
   })
 
+  // The key may be handled in a later pass, so every pass saves.
   view.show(edit app)
-  _ = keeper.keep(edit app, retries: has_key)
+  _ = keeper.keep(edit app, makes_sure: false)
 }
 
 // Takes over the terminal, runs the view until it ends, and then puts the terminal back.

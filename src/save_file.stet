@@ -37,7 +37,7 @@ pub fn SaveFile.write(edit self, path: Path, contents: [u8]) {
 }
 
 // Fails unless the file holds what was last read or written. If it's a copy, this locks it.
-fn SaveFile.verify(edit self, path: Path) {
+pub fn SaveFile.verify(edit self, path: Path) {
   // The lock only keeps other games out, so a file that has it may still have been written to.
   if @locked is some(held) and is_at(held, path) { return @compare(held) }
   file = lock(path)
