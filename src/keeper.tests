@@ -396,3 +396,17 @@ test "q needn't write or ask if the save already holds everything" with scenario
     quit(game)
   })
 }
+
+test "q asks again if the save is lost while its question says that all is saved" with scenarios {
+  on_a_machine(() => {
+    game = reach_the_second_fork()
+    everything = save_bytes()
+    overwrite_save("")
+    press(game, "q", ["This journey won't be saved."])
+    overwrite_save(everything)
+    press(game, "z", ["This journey is now saved."])
+    overwrite_save("")
+    press(game, "q", ["This journey won't be saved."])
+    quit(game)
+  })
+}
