@@ -15,6 +15,8 @@ fn random_seed() -> Int { Random.below(1_000_000) }
 pub type App {
   pub is_reading_help: Bool = false,
   pub is_confirming_quit: Bool = false,
+  // Whether a save has worked since `q` last asked, so that its warning was taken back.
+  pub has_saved_since_asking: Bool = false,
   // Why the latest save failed, if it did.
   pub save_problem: Text? = none,
   pub is_at_camp: Bool = false,

@@ -60,6 +60,7 @@ pub fn keep(edit app: App, makes_sure: Bool) -> io.Error? {
     if keeper.location is some(location) {
       write(edit keeper.file, location, contents) catch e { failure = e }
       app.save_problem = failure.map(e => "{e.reason}")
+      if failure is none { app.has_saved_since_asking = true }
     } else {
       app.save_problem = "there's no home folder"
     }

@@ -61,9 +61,13 @@ fn is_letter_pressed(letter: Char, help: Str = "") -> Bool {
 }
 
 fn take_quit_key(edit app: App) {
-  if is_letter_pressed('q') {
-    if app.is_at_risk() { app.is_confirming_quit = true } else { ui.quit() }
-  }
+  if is_letter_pressed('q') { quit_or_ask(edit app) }
+}
+
+fn quit_or_ask(edit app: App) {
+  if not app.is_at_risk() { return ui.quit() }
+  app.is_confirming_quit = true
+  app.has_saved_since_asking = false
 }
 
 fn confirm_quit(edit app: App) {
@@ -71,7 +75,10 @@ fn confirm_quit(edit app: App) {
     // A save that failed is tried again at each key, so one may work while this is open.
     subject = if app.journey.is_under_way() { "This journey" } else { "Your latest play" }
     ui.text(if app.is_at_risk() { "{subject} won't be saved." } else { "{subject} is now saved." })
-    if is_letter_pressed('q', help: "quit") { ui.quit() }
+    if is_letter_pressed('q', help: "quit") {
+      if app.has_saved_since_asking { quit_or_ask(edit app) } else { ui.quit() }
+    }
+
     if ui.is_pressed(:escape, help: "stay") { app.is_confirming_quit = false }
     ui.key_help()
   })
