@@ -410,3 +410,33 @@ test "q asks again if the save is lost while its question says that all is saved
     quit(game)
   })
 }
+
+fn at_home(scene: fn()) {
+  scenarios.run(main.main, autostart: false, settings: ["HOME=/h"], scene)
+}
+
+const usual_folder: Path = "/h/.local/share/island-of-lying-guides"
+
+fn expect_unreadable(options: Str) {
+  game = start_command(options, has_terminal: true)
+  expect game.wait_for_exit(2s) == 1
+  expect "{game.stderr()}{game.terminal_output()}".contains("save can't be read as a save")
+}
+
+test "a link out of the game's folder is refused, and --save opens its file" with scenarios {
+  at_home(() => {
+    quit(reach_the_second_fork(""))
+    link: Path = "{usual_folder}/save"
+    target: Path = if each(false, true) { "/h/sync/save" } else { "../../../sync/save" }
+    in_a_shell(() => {
+      io.make_folders("/h/sync")
+      io.rename(link, "/h/sync/save")
+      file_details.make_symlink(target, link)
+    })
+
+    before = main_host().edit_disk(disk => disk.files)
+    for options in ["", "--save {link.display()}"] { expect_unreadable(options) }
+    expect main_host().edit_disk(disk => disk.files) == before
+    press(start("--save /h/sync/save", "THE CAMP"), "", [camp_at_the_second_fork])
+  })
+}
