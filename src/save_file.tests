@@ -161,3 +161,31 @@ test "a write replaces nothing but what this game last read or wrote, whatever o
     }
   }
 }
+
+test "a save that's there is read or refused, whatever is in the way" {
+  io.make_folders("a/b")
+  io.save("a/b/S", "mine")
+  file_details.make_symlink("a/b/S", "link")
+  file_details.make_symlink("a/b", "folder")
+  paths: [Path; 3] = ["a/b/S", "link", "folder/S"]
+  on_the_way: [Path; 3] = ["a", "a/b", "a/b/S"]
+  match each("a mode", "a denial", "a failing disk") {
+    "a mode" => file_details.chmod(on_the_way[each(0..3)], each(0..8) << 6)
+    "a denial" => Fs.denied = [on_the_way[each(0..3)].display()]
+    else => Fs.failing_calls = [each(0..16)]
+  }
+
+  file = SaveFile.open(paths[each(0..3)]) catch _ { return }
+  expect file.contents == "mine".bytes
+}
+
+test "where nothing is and nothing can be made, there's no save, and only the write fails" {
+  io.save("file", "")
+  file_details.make_folder("locked", 0o555)
+  file_details.make_symlink("loop", "loop")
+  paths: [Path; 5] = ["locked/S", "file/S", "loop/S", "gone/S", "./{"S".repeat(300)}"]
+  path = paths[each(0..5)]
+  var file = SaveFile.open(path)
+  expect file.contents is none
+  expect file.write(path, "one") fails io.Error { .. }
+}
