@@ -1,7 +1,9 @@
 # Notes
 
 ## Open questions about the spec
-None.
+- What if the save's folder can't be looked into? There's no telling whether a save is in it, so
+  playing on could break rule 16. The game says that the save can't be read and exits with 1, even if
+  the folder is in fact empty. So it does for a link out of the game's folder that leads to nothing.
 
 ## Rules that must always hold
 1. Every fork has exactly one safe path, and it doesn't move while I'm there.
@@ -27,6 +29,7 @@ None.
 14. If the save holds anything but what this game last read or wrote there, the game leaves it alone.
     README.md gives the limit for a change that's made at the very moment of saving.
 15. When `q` quits without asking, all that I have to lose is in the save.
+16. A save that's there is never taken for no save.
 
 ## Other rules
 - A case's one answer is its safe path. Who follows which pattern may stay unknown.

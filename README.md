@@ -67,6 +67,11 @@ leaves it alone and says that it isn't being saved, and `q` asks first. Saving r
 holds just what this game last saved. The game looks just before each save, so a change can still be
 lost if it's made in the moment that the new save takes to reach the disk.
 
+To keep the save elsewhere, move it and give its new path, as in `--save "$HOME/sync/save"`. Or move
+the whole island-of-lying-guides folder, and leave a link in the folder's place. The game may not
+follow a link that leads out of that folder from inside it. It then says that the save can't be read
+and exits with 1, as it does if it can't look into the save's folder.
+
 ## How sure is it?
 A *sure plan* is a way of questioning that finds the safe path with the questions that are left,
 whichever path that is and whoever follows which pattern.

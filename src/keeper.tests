@@ -440,3 +440,18 @@ test "a link out of the game's folder is refused, and --save opens its file" wit
     press(start("--save /h/sync/save", "THE CAMP"), "", [camp_at_the_second_fork])
   })
 }
+
+test "the game's whole folder can be a link, which is read and saved through" with scenarios {
+  at_home(() => {
+    quit(reach_the_second_fork(""))
+    in_a_shell(() => {
+      io.rename(usual_folder, "/h/sync")
+      file_details.make_symlink("/h/sync", usual_folder)
+    })
+
+    game = start("", camp_at_the_second_fork)
+    press(game, " a1\r", ["3 questions left"])
+    quit(game)
+    press(start("--save /h/sync/save", "THE CAMP"), " ", ["3 questions left"])
+  })
+}

@@ -20,10 +20,14 @@ pub type SaveFile {
 
 pub fn SaveFile.missing() -> SaveFile { SaveFile {} }
 
-// Reads and locks the file, if there is one. Fails with `busy` if another game has it.
+// Reads and locks the file, if there is one. Fails with `busy` if another game has it, and with the
+// disk's reason if it can't be read or there's no telling whether it's there.
 pub fn SaveFile.open(path: Path) -> SaveFile {
-  // A folder that can't be looked into is no save. `write` looks again before it changes anything.
-  if (io.stat(path) catch _ { none }) is none { return SaveFile.missing() }
+  // Nothing can be at a path that's invalid, as when a name is too long.
+  is_taken = io.exists(path) catch io.Error { reason: :invalid, .. } { false }
+
+  // What's there may be a link to a save that hasn't been made yet.
+  if not is_taken or io.stat(path) is none { return SaveFile.missing() }
   file = lock(path)
   SaveFile { contents: file.read_all(max_bytes), locked: file }
 }
