@@ -33,6 +33,13 @@ test "keys that aren't on offer do nothing, and a draft can be undone or dropped
   expect screen_after("ab1\x1b[27u") == screen_after("")
 }
 
+test "Ctrl-H takes back a key, and isn't the letter h" {
+  screen = screen_after("ab1\rg1\x082\r")
+  expect screen.contains("You take the Cove") and screen.contains("earns a star")
+  expect screen_after("\t\x08").contains("Picked: none")
+  expect screen_after("\t1ab\x08") == screen_after("\t1a")
+}
+
 test "nobody answers once the questions are spent" {
   spent = "a1\ra1\ra1\r"
   expect screen_after(spent).contains("Time to choose")
