@@ -233,8 +233,8 @@ fn outcome(take app: App, key: Char, size: (Int, Int)) -> (List<List<tui.Run>>, 
   (frame.runs(), session.has_quit())
 }
 
-test "on every screen, a capital does just what its small letter does" {
-  set_time_limit(120s)
+// The test that calls this runs once for each kind of screen, with and without the warning.
+fn on_each_screen() -> App {
   (keys, landmark) = each(
     ("", "Whom will you ask?"),
     ("a", "Ask if a path is safe"),
@@ -264,6 +264,18 @@ test "on every screen, a capital does just what its small letter does" {
   app.save_problem = unsaved().save_problem
   expect press(edit app, keys).contains(landmark)
   if landmark != "Leave the island?" and each(false, true) { app.save_problem = none }
+  app
+}
+
+test "on every screen, both bytes that terminals send for Backspace do the same" {
+  app = on_each_screen()
+  size = each((80, 24), (60, 20))
+  expect outcome(app, '\x08', size) == outcome(app, '\x7f', size)
+}
+
+test "on every screen, a capital does just what its small letter does" {
+  set_time_limit(120s)
+  app = on_each_screen()
   size = each((80, 24), (60, 20))
   for letter in "abcdefghijklmnopqrstuvwxyz".bytes {
     expect outcome(app, Char(letter.upper_ascii()), size) == outcome(app, Char(letter), size)
