@@ -23,7 +23,7 @@ It needs a UTF-8 terminal of at least 80 columns by 24 rows.
 | Tab | Go to the camp. |
 | `?`, `q` | Help, and quit. |
 
-Capitals work too, so Caps Lock makes no difference.
+Capitals work too, so Caps Lock makes no difference. Ctrl-H is the same as Backspace.
 
 Prove a path safe before you take it, and you earn a star. A wrong turn costs one of your three
 lanterns, and is explained from what you heard. Each fork brings a new pattern, and the questions to
@@ -156,7 +156,7 @@ With a save:
 - At 80 by 24, any patterns that a fork can post are shown whole, with both halves of each rule and
   the notebook's marks beside them.
 - A capital does just what its small letter does, `Q` included. It's tested for every letter on each
-  kind of screen, in the dialog and in a window that's too small.
+  kind of screen, in the dialog and in a window that's too small. So is Ctrl-H against Backspace.
 - A game that's restarted after every move plays as one that never stops, and a save from the first
   release still opens. A save that's cut short or has any one bit changed is refused.
 - A result that's shown with no warning is in the save, through a kill, a power cut or a failing disk.

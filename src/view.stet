@@ -158,9 +158,17 @@ fn show_journey(edit app: App) {
 // The claims in `show` allow no other way to the handler, so nothing can make up keys for it.
 fn take_fork_keys(edit app: App) { ui.on_event(event => handle_fork_key(edit app, event)) }
 
+fn pressed_key(event: Event) -> Key? {
+  match event {
+    :key(key, :plain | :shift) => key
+    :key(:char('h'), :ctrl) => :backspace  // Some terminals send it that way.
+    else => none
+  }
+}
+
 // Returns false for a key that's left to the rest of the view.
 fn handle_fork_key(edit app: App, event: Event) -> Bool uses nothing {
-  :key(key, :plain | :shift) = event else return false
+  key = pressed_key(event) else return false
   app.desk.notice = none
   match key {
     :char('n' | 'N') => app.nudge()
@@ -185,7 +193,7 @@ fn show_practice(edit practice: Practice, warning: Text?) {
 
 fn take_practice_keys(edit practice: Practice, visit: Visit) {
   ui.on_event(event => {
-    :key(key, :plain | :shift) = event else return false
+    key = pressed_key(event) else return false
     practice.desk.notice = none
     match key {
       :char('n' | 'N') => practice.nudge()
