@@ -70,6 +70,21 @@ test "an explanation that counts on the Seesaw's lie has both halves of that rul
   expect screen.contains("Tells the truth at all other times.")
 }
 
+const as_heard = "Each step takes the earlier answers as you heard them."
+
+test "a page with a step at #2 first says that the earlier answers are taken as heard" {
+  screen = screen_after("\tp1ab2\rb1\rg{each(1, 2)}\r")
+  expect screen.count(as_heard) == 1
+  (above, some(below)) = screen.cut_text(as_heard) else panic("it's there")
+  expect not above.contains("•")
+  expect below.contains("No matter who follows which pattern, Basil would have lied at #2 and said")
+}
+
+test "a page whose steps are all at #1 doesn't say that answers are taken as heard" {
+  screen = screen_after("ab1\rg1\r")
+  expect screen.count(" at #1 ") == 2 and not screen.contains(as_heard)
+}
+
 test "a window that's too small says so, and takes no moves" {
   var app = App.new(1)
   expect press(edit app, "g1\r", (79, 24)).contains("at least 80 by 24")
