@@ -12,7 +12,14 @@ import ./places
 import ./words { Names }
 
 // `open` is the paths that the model can't rule out, and `lines` is what's left to read.
-data Reader { visit: Visit, names: Names, open: List<Route>, lines: List<Text> }
+data Reader {
+  visit: Visit,
+  names: Names,
+  open: List<Route>,
+  lines: List<Text>,
+  // Unless the page says to take the answers as heard, a step is checked by replaying the talk.
+  takes_as_heard: Bool = false,
+}
 
 fn Reader.new(visit: Visit, names: Names, text: Str) -> Reader {
   fitting = model.worlds(visit.fork).filter(world => model.fits(world, visit.heard))
@@ -139,6 +146,14 @@ fn Reader.check_record(edit self) {
   }
 }
 
+// The page may say this only if a step has earlier answers to take.
+fn Reader.check_premise(edit self) {
+  if @lines.first() != "Each step takes the earlier answers as you heard them." { return }
+  _ = @next()
+  expect @lines.any(line => line.contains(" would have ") and not line.contains(" at #1 "))
+  @takes_as_heard = true
+}
+
 // Checks one line of an argument in each of the worlds that it speaks of, and returns those.
 fn Reader.check_objection(self, line: Str, worlds: [World]) -> List<World> {
   (subject, outcome) = halves(between(line, "• ", "."), " would have ")
@@ -158,12 +173,17 @@ fn Reader.check_objection(self, line: Str, worlds: [World]) -> List<World> {
   at = (number.to_int() else panic("“{number}” isn't a number")) - 1
   exchange = @visit.heard[at]
   expect @guide_called(speaker.trim()) == exchange.question.to and not supposed.is_empty()
+  heard = copy @visit.heard[..at]
   for world in supposed {
-    (said, was_true) = model.next_answer(world, @visit.heard[..at], exchange.question)
+    replayed = model.transcript(world, heard.map(it => it.question))
+    earlier = if @takes_as_heard { heard } else { replayed }
+    (said, was_true) = model.next_answer(world, earlier, exchange.question)
     expect is_yes(answer) == said and said != exchange.said
     expect act == if was_true { "told the truth" } else { "lied" }
   }
 
+  // The page has to say so even where a replay happens to agree.
+  expect at == 0 or @takes_as_heard
   supposed
 }
 
@@ -202,6 +222,7 @@ fn check_wrong_turn(visit: Visit, names: Names, taken: Route) {
   reader.check_verdict(taken)
   reader.check_hindsight()
   reader.check_record()
+  reader.check_premise()
   reader.check_finding(taken)
   reader.check_other_findings(taken)
 }
@@ -228,6 +249,7 @@ fn check_right_turn(visit: Visit, names: Names, secret: World) {
   confession = between(reader.next(), "The guides call after you, and own up: ", ".")
   expect reader.world_described(secret.safe, confession) == secret
   reader.check_record()
+  reader.check_premise()
   reader.check_other_findings(secret.safe)
 }
 
