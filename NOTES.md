@@ -38,6 +38,8 @@
   At the fork, those patterns are marked with `*`, and share the second half as a footnote.
 - "After someone else has been honest" means the answer just before.
 - The explanation of a wrong turn names the safe path only if the answers proved it.
+- After a right or a wrong turn, if any step points to #2 or later, the page says once, before its
+  first step, "Each step takes the earlier answers as you heard them." Otherwise it doesn't.
 - Guides don't answer questions about themselves.
 - Patterns start afresh at each fork. An answer that a guide only imagines, for "Would B say…",
   isn't one of B's answers, and doesn't count as the answer just before.

@@ -88,8 +88,9 @@ At any fork, whether on a journey or in a practice case:
 - If you follow a sure plan, none of its questions is refused, and the answers leave only the safe
   path. The search for such a plan gives up only if there's none.
 - An explanation rules a path out only if the answers can't fit that path being safe. Its argument
-  covers every way that the guides could share the patterns, and each step is true. If it says that
-  a path could be safe, its example fits the answers.
+  covers every way that the guides could share the patterns, and each step is true, taking the
+  earlier answers as you heard them. If it says that a path could be safe, its example fits the
+  answers.
 - An explanation's advice on what to ask comes from the last point at which there was a sure plan.
 
 On a journey (practice cases follow the first four rules too, but that isn't proved):

@@ -1,5 +1,5 @@
 // What the traveler is told after walking a path.
-import ./explain { Objection }
+import ./explain { Finding, Objection }
 import ./fork { Fork, Visit }
 import ./guides { Pattern, Route, other_times }
 import ./ink { bad, faint, good, run, strong }
@@ -30,11 +30,7 @@ pub fn wrong_turn(visit: Visit, names: Names, taken: Route, stakes: Stakes = :jo
   page.begin(verdict(visit, names, taken), strong)
   add_hindsight(edit page, visit, names)
   add_record(edit page, visit, names)
-  add_finding(edit page, visit, names, taken)
-  for route in visit.fork.routes() {
-    if route != taken { add_finding(edit page, visit, names, route) }
-  }
-
+  add_findings(edit page, visit, names, [taken] + other_routes(visit, taken))
   page
 }
 
@@ -59,11 +55,12 @@ pub fn right_turn(
 
   page.begin("The guides call after you, and own up: {describe(cast, visit.fork, names)}.")
   add_record(edit page, visit, names)
-  for route in visit.fork.routes() {
-    if route != taken { add_finding(edit page, visit, names, route) }
-  }
-
+  add_findings(edit page, visit, names, other_routes(visit, taken))
   page
+}
+
+fn other_routes(visit: Visit, taken: Route) -> List<Route> {
+  visit.fork.routes().filter(route => route != taken)
 }
 
 fn verdict(visit: Visit, names: Names, taken: Route) -> Text {
@@ -108,8 +105,19 @@ fn add_record(edit page: Page, visit: Visit, names: Names) {
   }
 }
 
-fn add_finding(edit page: Page, visit: Visit, names: Names, route: Route) {
-  match explain.finding(visit, route) {
+fn add_findings(edit page: Page, visit: Visit, names: Names, routes: [Route]) {
+  findings = routes.map(route => explain.finding(visit, route))
+
+  // The guides that a step supposes might not have given the answers before it.
+  if findings.any(it => it is :ruled_out(steps) and steps.any(step => step.at > 0)) {
+    page.begin("Each step takes the earlier answers as you heard them.")
+  }
+
+  for at, route in routes { add_finding(edit page, visit, names, route, findings[at]) }
+}
+
+fn add_finding(edit page: Page, visit: Visit, names: Names, route: Route, finding: Finding) {
+  match finding {
     :could_be_safe(example) => {
       page.begin("The answers fit {names.route(route)} being safe.", strong)
       page.add_bullet("For example, suppose {describe(example.cast, visit.fork, names)}.")
