@@ -108,13 +108,15 @@ On a journey (practice cases follow the first four rules too, but that isn't pro
   and this one, by stars and then lanterns.
 
 In practice cases:
+- With nothing picked, a deal that finishes always gives a case, and is never refused. That its
+  search finds one is checked on every deal, and tested at every fork.
 - A case has its fork's number of guides, paths and questions.
 - A case adds one to its fork's tried count at your first question, walk or nudge that suggests
   something. It adds one to the proved count exactly when the answers left only the path that you
   took, and you had no nudge. Dealing a case changes no tally.
 - While a pattern is picked, any case that's dealt posts it and the fork's own pattern. Any others
-  are ones that a journey meets before that fork. That a case is dealt at all, and how many patterns
-  it posts, are only tested.
+  are ones that a journey meets before that fork. That a pick gets a case at all, and how many
+  patterns a case posts, are only tested.
 - Picking a pattern replaces the pick, or clears it if it's the same one. Neither picking nor a
   refused deal uses up a case.
 - The pick outlasts dealing a case, playing it and starting a new journey. That the pick and the

@@ -78,6 +78,9 @@ pub fn Practice.deal(edit self, stage: Stage) {
       and stage.can_post(drill.case.visit.fork, @pick else stage.debut)
   }
 
+  // Only a pick can be refused.
+  claim if @pick is none { @drill is not none }
+
   // A refusal is never silent, and uses up none of the cases to come.
   claim if @drill is none {
     @refused == stage and identical(@rng, old @rng)
@@ -88,6 +91,7 @@ pub fn Practice.deal(edit self, stage: Stage) {
   var rng = @rng
   names = Names { stage, party: Party.gather(edit rng) }
   case = stage.generate_posting(@pick else stage.debut, edit rng) else {
+    if @pick is none { panic("each stage has a fork at its par") }
     @drill = none
     @refused = stage
     return
