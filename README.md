@@ -152,7 +152,8 @@ With a save:
 - A seed gives the same cases whatever the player did at earlier forks. It's tested up to the sixth.
 - The keys can make every question that a plan may need.
 - The explanation's words. For sample cases at every stage, a test reads each sentence back and
-  checks it against a separate model of the guides.
+  checks it against a separate model of the guides. A page says that it takes the earlier answers as
+  heard exactly when a step points to #2 or later.
 - The screen shows the posted patterns, the answers and the questions left. For sample cases at
   every stage, other secrets that fit the answers give the same text and styles, and the same
   explanation of a wrong turn.
@@ -164,6 +165,9 @@ With a save:
   release still opens. A save that's cut short or has any one bit changed is refused.
 - A result that's shown with no warning is in the save, through a kill, a power cut or a failing disk.
   Of two games on one file, only one plays. A script kills the built game after each of nine forks.
+- A save that's been copied or moved over, emptied or added to is left alone. On each kind of screen,
+  `q` then asks first, and writes a save that has gone.
+- A save that's there is read or refused, whichever permission or disk fault is in the way.
 - Practice leaves the journey as it was, and looks the same whatever the journey's secret is. At the
   first fork, its cases match the journey's about as often as chance would have it. No practice case
   or explanation speaks of a star or a lantern.

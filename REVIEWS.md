@@ -1,4 +1,5 @@
 # Reviews
+The three bugs below have since been fixed, and the owner has settled the questions.
 
 ## 2027-01-06, at 3aa3bd7
 Two bugs, both in how the save's file is handled. None was found in the puzzles or the picks.
