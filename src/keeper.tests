@@ -351,7 +351,7 @@ const ways_to_screens = [
   ("a1\rb", "Ask if a path is safe"),
   ("?", "Show this page."),
   ("g1\r", "A wrong turn"),
-  ("g1\r ".repeat(3), "Your last lantern goes out"),
+  ("g1\r ".repeat(4), "Your last lantern goes out"),
   ("\t", "THE CAMP"),
   ("\tj", "Start a new journey?"),
   ("\t1n", "Enter ask"),
