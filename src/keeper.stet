@@ -17,9 +17,14 @@ pub type Keeper { location: Location?, file: SaveFile, last_tried: List<u8>? = n
 // left here, and the view borrows it for each save.
 pub shared port Saves = Shelf { lend, put_back }
 
-pub data Shelf { keeper: Keeper? }
+pub data Shelf { keeper: Keeper }
 
-pub fn Shelf.lend(edit self) -> Keeper? { @keeper.take() }
+// A panic in the view would drop the Keeper, so this leaves a spare to carry on with.
+pub fn Shelf.lend(edit self) -> Keeper {
+  file = @keeper.file.unlocked()
+  spare = Keeper { location: @keeper.location, file, last_tried: @keeper.last_tried }
+  replace(edit @keeper, spare)
+}
 
 pub fn Shelf.put_back(edit self, take keeper: Keeper) { @keeper = keeper }
 
@@ -51,7 +56,7 @@ pub fn begin(edit app: App) {
 // try failed, or the file has gone or changed since. It tells the app how that went, and returns
 // the disk's error if there was one.
 pub fn keep(edit app: App, makes_sure: Bool) -> io.Error? {
-  var keeper = Saves.lend() else panic("only one save is made at a time")
+  var keeper = Saves.lend()
   var failure: io.Error? = none
   contents = app.saved().encode()
   is_unsaved = makes_sure and (app.save_problem is not none or not keeper.is_file_intact())

@@ -267,6 +267,21 @@ test "whatever fails, a result that was shown with no warning is in the save" wi
   })
 }
 
+test "after a panic while the save is looked at, the game goes on and is saved" with scenarios {
+  on_a_machine(() => {
+    game = start_afresh()
+    press(game, " ab1\r", ["2 questions left"])
+    simulate(replay: "task_panic(Disk.read_at_yielding, 1)", () => {
+      game.type_text("z")
+      scenarios.wait(1s)
+      press(game, "g1\r", ["A wrong turn:"])
+    })
+
+    expect saved().journey.lanterns == 2
+    expect_refused("is in use")
+  })
+}
+
 // Does something to the machine's files, as the player might in another terminal.
 fn in_a_shell(command: fn() fails io.Error) {
   main_host().run_function(() => command() catch e { panic("the command failed: {e}") })

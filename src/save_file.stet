@@ -20,6 +20,9 @@ pub type SaveFile {
 
 pub fn SaveFile.missing() -> SaveFile { SaveFile {} }
 
+// A copy that knows what the file should hold, and locks it when it's next verified or written.
+pub fn SaveFile.unlocked(self) -> SaveFile { SaveFile { contents: @contents } }
+
 // Reads and locks the file, if there is one. Fails with `busy` if another game has it, and with the
 // disk's reason if it can't be read or there's no telling whether it's there.
 pub fn SaveFile.open(path: Path) -> SaveFile {
