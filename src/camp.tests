@@ -132,6 +132,14 @@ test "wrong turns never end practice, and the help leads back to the case" {
   expect press(edit game, "?\t").contains("proved 0 of 5")
 }
 
+test "in practice too, a nudge admits it when there's no sure way left, until the next key" {
+  no_way = "From here, no questioning is sure to settle it. You may have to guess."
+  var game = App.new(1)
+  expect press(edit game, "\t1a1\ra1\ra1\rn").contains(no_way)
+  expect press(edit game, "z").contains("The guides will say no more. Time to choose.")
+  expect press(edit game, "\t").contains("The Landing         Liar       proved 0 of 1")
+}
+
 test "practice leaves the journey alone, and looks the same whatever the journey's secret is" (
   presses: List<u8>,
 ) {

@@ -470,3 +470,74 @@ test "the game's whole folder can be a link, which is read and saved through" wi
     press(start("--save /h/sync/save", "THE CAMP"), " ", ["3 questions left"])
   })
 }
+
+test "a bad option, --help and a folder for a save each say so, and make no file" with scenarios {
+  at_home(() => {
+    in_a_shell(() => io.make_folders("D"))
+    expect scenarios.run_command("--seed x") == scenarios.CommandResult {
+      exit_code: 2,
+      stderr: "island: --seed has to be an integer (see --help)\n",
+    }
+
+    help = scenarios.run_command("--help")
+    expect help.exit_code == 0
+    expect help.stdout.contains("--seed N") and help.stdout.contains("--save FILE")
+    expect scenarios.run_command("--save D") == scenarios.CommandResult {
+      exit_code: 1,
+      stderr: "island: D can't be read as a save: it's a folder\n",
+    }
+
+    expect main_host().edit_disk(disk => disk.files.is_empty())
+  })
+}
+
+test "q's question takes its warning back once the save is back" with scenarios {
+  on_a_machine(() => {
+    game = start_afresh()
+    press(game, "\t1a1\r", ["2 questions left"])
+    everything = save_bytes()
+    overwrite_save("")
+    press(game, "q", ["Your latest play won't be saved.", "isn't being saved"])
+    overwrite_save(everything)
+    press(game, "z", ["Your latest play is now saved."])
+    expect not screen(game).contains("isn't being saved")
+  })
+}
+
+test "the ending's Enter starts the island that --seed offered" with scenarios {
+  on_a_machine(() => {
+    first = start_afresh()
+    press(first, " g1\r g1\r ", ["Lanterns ●○○"])
+    quit(first)
+    game = start("--seed 2 --save S", "j will start island 2.")
+    press(game, "", ["1 lantern\n"])
+    press(game, " g1\r ", ["--seed 1."])
+    press(game, "\r", ["fork 1 of 9", "a Ada", "b Basil", "Lanterns ●●●"])
+    expect journey.is_same(saved().journey, Journey.new(2))
+    press(game, "\t", ["THE CAMP"])
+    expect not screen(game).contains("will start island")
+  })
+}
+
+test "q's question covers j's, and a window that's too small still has the warning" with scenarios {
+  on_a_machine(() => {
+    game = start_afresh()
+    press(game, " a1\r", ["2 questions left"])
+    overwrite_save("")
+    press(game, "\tjq", ["Leave the island?"])
+    press(game, escape, ["Start a new journey?"])
+    asking = screen(game)
+    game.type_text("?")
+    scenarios.wait(1s)
+    expect screen(game) == asking
+    game.type_text(escape)
+    scenarios.wait(1s)
+    expect screen(game).contains("THE CAMP") and not screen(game).contains("Start a new journey?")
+
+    game.resize(79, 24)
+    press(game, "", [
+      "Make the window at least 80 by 24, or press q to quit.",
+      "The game isn't being saved: it has changed since it was read",
+    ])
+  })
+}

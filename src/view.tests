@@ -177,6 +177,13 @@ test "the help fits on the smallest screen, and leaves the fork as it was" {
   expect screen_after("ab?1x ") == screen_after("ab")
 }
 
+test "Enter or Esc closes the help and asks nothing, and its keys say where Space leads" {
+  expect screen_after("a1?").lines()[23].trim().starts_with("Space play")
+  closed = screen_after("a1?" + each("\r", "\x1b[27u"))
+  expect closed.contains("“Aria, is the Reef safe?”") and closed.contains("3 questions left")
+  expect screen_after("a1\t?").lines()[23].trim().starts_with("Space back")
+}
+
 // Island 1, in a game that can't be saved.
 fn unsaved() -> App {
   var app = App.new(1)
