@@ -128,7 +128,7 @@ pub fn App.sight(self) -> Sight {
   Sight {
     visit: @journey.case.visit,
     names: @journey.names,
-    progress: @journey.progress(),
+    stakes: @journey.stakes(),
     desk: @desk,
     warning: @warning(),
   }
@@ -209,7 +209,12 @@ pub fn App.confirm(edit self) {
 
   // A wrong turn is explained from this fork's transcript and the path taken, and nothing else.
   claim if old @desk.draft is :facing(route) and @journey.phase is :walked(_, :wrong) {
-    if debrief.wrong_turn(@journey.case.visit, @journey.names, route) returns page {
+    if debrief.wrong_turn(
+      @journey.case.visit,
+      @journey.names,
+      route,
+      @journey.stakes(),
+    ) returns page {
       identical(@debrief, page)
     }
   }
@@ -238,9 +243,9 @@ fn explanation(journey: Journey) -> Page {
   visit = journey.case.visit
   if outcome is :safe(cast) {
     crossing = journey.crossings[Int(journey.stage())]
-    debrief.right_turn(visit, journey.names, route, cast, crossing)
+    debrief.right_turn(visit, journey.names, route, cast, crossing, journey.stakes())
   } else {
-    debrief.wrong_turn(visit, journey.names, route)
+    debrief.wrong_turn(visit, journey.names, route, journey.stakes())
   }
 }
 

@@ -65,7 +65,7 @@ pub fn draw(edit frame: Frame, sight: Sight) {
   names = sight.names
   layout = lay_out(frame, visit)
   width = layout.right - layout.left
-  island.draw(edit frame, names.stage, sight.progress, layout.left, width, layout.horizon)
+  island.draw(edit frame, names.stage, sight.stakes, layout.left, width, layout.horizon)
   draw_guides(edit frame, layout, visit, names, sight.desk.draft)
   frame.put_row(layout.left + 1, layout.scene + 4, speech(visit, names, sight.desk.draft))
   draw_signpost(edit frame, layout, visit, names, sight.desk.draft)
@@ -273,7 +273,7 @@ fn draw_prompt(edit frame: Frame, layout: Layout, sight: Sight) {
 
   // The last row is full, so this key is just above the end of it.
   frame.put(layout.left + 71, layout.prompt + 3, "Tab camp", faint)
-  price = if sight.progress is none { "unproved" } else { "no star" }
+  price = if sight.stakes is :practice { "unproved" } else { "no star" }
   keys = "Notebook: arrows, Space marks, x crosses   n nudge ({price})   ? help   q quit"
   frame.put(layout.left + 1, layout.prompt + 4, keys, faint)
 }

@@ -3,10 +3,11 @@
 import ./climb { Stage }
 import ./guides { Pattern }
 import ./ink { bad, faint, gold, plain, run, strong }
-import ./journey { Progress, Score }
+import ./journey { Score }
 import ./page { Page }
 import ./places
 import ./practice { Tallies }
+import ./stakes { Progress }
 import ./words
 
 // Where the journey has got to, or how it ended.

@@ -3,29 +3,27 @@ import ./explain { Finding, Objection }
 import ./fork { Fork, Visit }
 import ./guides { Pattern, Route, other_times }
 import ./ink { bad, faint, good, run, strong }
-import ./journey { Crossing }
 import ./page { Page }
 import ./places
+import ./stakes { Crossing, Stakes }
 import ./words { Names }
 
-// Practice has no stars to win or lanterns to lose.
-pub type Stakes = journey | practice
-
 table reward(stakes: Stakes, crossing: Crossing) -> Str {
-  :journey  | :reasoned => "★ Your answers proved it, and that earns a star."
-  :journey  | :nudged   => "Your answers proved it. You had a nudge, so there's no star."
-  :journey  | :lucky    => "That was luck, so there's no star."
-  :practice | :reasoned => "Your answers proved it, and that goes in your tally."
-  :practice | :nudged   => "Your answers settled it. You had a nudge, so it doesn't count as proved."
-  :practice | :lucky    => "That was luck, so it doesn't count as proved."
+  :journey(_) | :reasoned => "★ Your answers proved it, and that earns a star."
+  :journey(_) | :nudged   => "Your answers proved it. You had a nudge, so there's no star."
+  :journey(_) | :lucky    => "That was luck, so there's no star."
+  :practice   | :reasoned => "Your answers proved it, and that goes in your tally."
+  :practice   | :nudged   => "Your answers settled it. You had a nudge, so it doesn't count as proved."
+  :practice   | :lucky    => "That was luck, so it doesn't count as proved."
 }
 
 // This isn't given the secret, so it says the same in every world that fits the answers.
-pub fn wrong_turn(visit: Visit, names: Names, taken: Route, stakes: Stakes = :journey) -> Page {
+pub fn wrong_turn(visit: Visit, names: Names, taken: Route, stakes: Stakes) -> Page {
   var page = Page.new()
   page.add("A wrong turn: {names.route(taken)} was not the way.", bad)
   page.add(
-    places.place(names.stage).mishap + if stakes == :journey { " You lose a lantern." } else { "" }
+    places.place(names.stage).mishap
+      + if stakes is :journey(_) { " You lose a lantern." } else { "" }
   )
   page.begin(verdict(visit, names, taken), strong)
   add_hindsight(edit page, visit, names)
@@ -40,7 +38,7 @@ pub fn right_turn(
   taken: Route,
   cast: [Pattern; 4],
   crossing: Crossing,
-  stakes: Stakes = :journey,
+  stakes: Stakes,
 ) -> Page {
   var page = Page.new()
   page.add("You take {names.route(taken)}, and it's safe.", good)

@@ -1,9 +1,9 @@
 // What the player has in hand at one case. Nothing that's done here is a move.
 import ./draft { Draft }
 import ./fork { Visit }
-import ./journey { Progress }
 import ./notebook { Notebook }
 import ./solver { Plan }
+import ./stakes { Stakes }
 import ./words { Names }
 
 pub type Desk {
@@ -31,5 +31,5 @@ pub fn Desk.suggest(edit self, plan: Plan?) {
 }
 
 // All that a fork's screen is drawn from. It leaves out the case and the seed, since either would
-// lead to the secret. A practice case has no `progress`.
-pub data Sight { visit: Visit, names: Names, progress: Progress?, desk: Desk, warning: Text? }
+// lead to the secret.
+pub data Sight { visit: Visit, names: Names, stakes: Stakes, desk: Desk, warning: Text? }

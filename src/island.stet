@@ -2,8 +2,9 @@
 import extra/tui { Frame, Run, Style }
 import ./climb { Stage }
 import ./ink { faint, gold, run, strong }
-import ./journey { Crossing, Progress, max_lanterns }
+import ./journey { max_lanterns }
 import ./places
+import ./stakes { Crossing, Progress, Stakes }
 
 // `elevation` is a percentage of the picture's height, and `growth` repeats along the ground.
 data Scenery { elevation: Int, ground: u8, growth: Str }
@@ -31,19 +32,23 @@ fn Span.center(self, stage: Stage) -> Int { @shore + Int(stage) * @stage_width +
 
 fn Span.far_shore(self) -> Int { @shore + Stage.all.size * @stage_width }
 
-// Fills the first `rows` rows, of which there have to be at least two. Practice has no `progress`.
-pub fn draw(edit frame: Frame, here: Stage, progress: Progress?, left: Int, width: Int, rows: Int) {
-  draw_title(edit frame, here, progress, left, width)
+// Fills the first `rows` rows, of which there have to be at least two.
+pub fn draw(edit frame: Frame, here: Stage, stakes: Stakes, left: Int, width: Int, rows: Int) {
+  draw_title(edit frame, here, stakes, left, width)
   stage_width = (width - 2 * sea_width) / Stage.all.size
   span = Span { shore: left + (width - stage_width * Stage.all.size) / 2, stage_width }
   draw_hills(edit frame, here, span, rows - 2, min(rows - 2, max_hill_rows))
-  draw_trail(edit frame, here, progress?.crossings else [], span, rows - 1)
+  draw_trail(edit frame, here, stakes, span, rows - 1)
 }
 
-fn draw_title(edit frame: Frame, stage: Stage, progress: Progress?, left: Int, width: Int) {
+fn draw_title(edit frame: Frame, stage: Stage, stakes: Stakes, left: Int, width: Int) {
   title = run(places.place(stage).title, strong)
   frame.put_row(left + 1, 0, [title, run("  fork {Int(stage) + 1} of {Stage.all.size}", faint)])
-  status = progress.map(it => stars_and_lanterns(it)) else [run("Practice", gold)]
+  status = match stakes {
+    :journey(progress) => stars_and_lanterns(progress)
+    :practice => [run("Practice", gold)]
+  }
+
   frame.put_row(left + width - 1 - tui.row_width(status), 0, status)
 }
 
@@ -105,10 +110,10 @@ table milestone(crossing: Crossing) -> (Str, Style) {
   :lucky    => ("●", ink.plain)
 }
 
-fn draw_trail(edit frame: Frame, here: Stage, crossings: [Crossing], span: Span, row: Int) {
+fn draw_trail(edit frame: Frame, here: Stage, stakes: Stakes, span: Span, row: Int) {
   for stage in Stage.all {
     column = span.center(stage)
-    crossing = crossings.get(Int(stage))
+    crossing = if stakes is :journey(progress) { progress.crossings.get(Int(stage)) } else { none }
     (mark, style) = if crossing is some(how) {
       milestone(how)
     } else if stage == here {

@@ -7,12 +7,10 @@ import ./fork { Visit }
 import ./guides { Exchange, Question, Route }
 import ./people { Party }
 import ./solver { Plan }
+import ./stakes { Crossing, Progress, Stakes }
 import ./words { Names }
 
 pub const max_lanterns = 3
-
-// How a fork was passed. Only `reasoned` earns a star.
-pub type Crossing = reasoned | nudged | lucky
 
 // How a fork is passed by someone who takes its safe path.
 pub fn crossing(visit: Visit, safe: Route, was_nudged: Bool) -> Crossing {
@@ -89,12 +87,11 @@ pub fn Journey.new(seed: Int) -> Journey {
 // Each stage draws its cases apart from the others, so a wrong turn doesn't change the forks ahead.
 fn luck_at(stage: Stage, seed: Int) -> Rng { random.stream(seed, Int(stage)) }
 
-// How far the traveler has come.
-pub data Progress { stage: Stage, lanterns: Size, stars: Int, crossings: List<Crossing> }
-
 pub fn Journey.progress(self) -> Progress {
   Progress { stage: @stage(), lanterns: @lanterns, stars: @stars(), crossings: @crossings }
 }
+
+pub fn Journey.stakes(self) -> Stakes { :journey(@progress()) }
 
 pub fn Journey.stage(self) -> Stage { @names.stage }
 

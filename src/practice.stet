@@ -30,7 +30,7 @@ fn Drill.is_tried(self) -> Bool {
 }
 
 pub fn Drill.sight(self, desk: Desk, warning: Text?) -> Sight {
-  Sight { visit: @case.visit, names: @names, progress: none, desk, warning }
+  Sight { visit: @case.visit, names: @names, stakes: :practice, desk, warning }
 }
 
 pub type Practice {

@@ -9,6 +9,7 @@ import ./guides { Guide, Pattern, Question, Route, World }
 import ./model
 import ./people { Party }
 import ./places
+import ./stakes { on_a_journey }
 import ./words { Names }
 
 // `open` is the paths that the model can't rule out, and `lines` is what's left to read.
@@ -216,7 +217,7 @@ fn Reader.check_other_findings(edit self, taken: Route) {
 }
 
 fn check_wrong_turn(visit: Visit, names: Names, taken: Route) {
-  var reader = Reader(visit, names, debrief.wrong_turn(visit, names, taken).text())
+  var reader = Reader(visit, names, debrief.wrong_turn(visit, names, taken, on_a_journey).text())
   expect reader.next() == "A wrong turn: {names.route(taken)} was not the way."
   expect reader.next() == "{places.place(names.stage).mishap} You lose a lantern."
   reader.check_verdict(taken)
@@ -235,6 +236,7 @@ fn check_right_turn(visit: Visit, names: Names, secret: World) {
     secret.safe,
     secret.cast,
     if is_lucky { :lucky } else { :reasoned },
+    on_a_journey,
   )
   var reader = Reader(visit, names, page.text())
   expect reader.next() == "You take {names.route(secret.safe)}, and it's safe."

@@ -1,4 +1,5 @@
-import ./journey { Crossing }
+import ./journey
+import ./stakes { Crossing }
 
 fn ending_after(crossings: [Crossing], lanterns: Size) -> Text {
   ending(journey.ended(crossings, lanterns)).text()

@@ -1,0 +1,3 @@
+// The stakes as a journey begins.
+pub const on_a_journey =
+  Stakes.journey(Progress { stage: :landing, lanterns: 3, stars: 0, crossings: [] })
