@@ -1,10 +1,11 @@
 // The state of the interface, and what the player can do to it.
 import ./camp { Camp, Standing }
 import ./debrief
-import ./desk { Desk, Sight }
+import ./desk { Desk }
 import ./guides { Route }
 import ./journey { Journey, Score }
 import ./page { Page }
+import ./play { Sight }
 import ./practice { Practice }
 import ./save { Save }
 import ./solver { Plan }

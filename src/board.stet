@@ -1,7 +1,6 @@
 // Draws a fork: the guides, the signpost, the posted patterns, the transcript, the notebook and the
 // question that's being put together.
 import extra/tui { Frame, Run, Style }
-import ./desk { Sight }
 import ./draft { Choice, Draft }
 import ./fork { Visit }
 import ./guides { Guide, other_times }
@@ -9,6 +8,7 @@ import ./ink { faint, gold, plain, run, strong }
 import ./island
 import ./notebook { Cell, Mark, Notebook }
 import ./places
+import ./play { Sight }
 import ./words { Names }
 
 pub const min_columns = 80

@@ -77,7 +77,7 @@ test "a journey is the best one from its last step, and outlasts a new journey" 
   expect camp.contains("fork 1 of 9") and camp.contains("Best journey  9 stars and 2 lanterns")
 }
 
-fn practice_case(game: App) -> Case { game.practice.drill?.case else panic("no case is dealt") }
+fn practice_case(game: App) -> Case { game.practice.play?.case else panic("no case is dealt") }
 
 fn speaks_of_stakes(screen: Str) -> Bool {
   ["star", "lantern", "★", "☆"].any(word => screen.lower_ascii().contains(word))
@@ -237,8 +237,8 @@ test "whatever keys are pressed, a practice case posts the pick, and no journey'
     }
 
     expect game.practice.pick == pick and journey.is_same(game.journey, unpicked.journey)
-    if game.practice.drill is some(drill) and pick is some(picked) {
-      expect drill.case.visit.fork.posted.has(picked)
+    if game.practice.play is some(play) and pick is some(picked) {
+      expect play.case.visit.fork.posted.has(picked)
     }
   }
 }

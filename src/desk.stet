@@ -3,21 +3,36 @@ import ./draft { Draft }
 import ./fork { Visit }
 import ./notebook { Notebook }
 import ./solver { Plan }
-import ./stakes { Stakes }
-import ./words { Names }
 
 pub type Desk {
   pub readonly draft: Draft = :empty,
   // A message that replaces the prompt until the next key.
-  pub notice: Text? = none,
+  pub readonly notice: Text? = none,
   pub notebook: Notebook = Notebook.new(),
 }
 
 pub fn Desk.new() -> Desk { Desk {} }
 
-pub fn Desk.choose(edit self, key: Char, visit: Visit) { @draft = @draft.after(key, visit) }
+pub type DeskAction =
+  | choose(Char)
+  | undo
+  | clear
+  | cycle_mark
+  | cross_out
+  | move_cursor(down: Int, right: Int)
+  | other_key  // It means nothing here, but like any key it ends a notice.
 
-pub fn Desk.undo(edit self) { @draft = @draft.undone() }
+pub fn Desk.act(edit self, action: DeskAction, visit: Visit) {
+  match action {
+    :choose(key) => @draft = @draft.after(key, visit)
+    :undo => @draft = @draft.undone()
+    :clear => @clear()
+    :cycle_mark => @notebook.cycle(visit)
+    :cross_out => @notebook.cross_out(visit)
+    :move_cursor(down, right) => @notebook.move(visit, down, right)
+    :other_key => {}
+  }
+}
 
 pub fn Desk.clear(edit self) { @draft = :empty }
 
@@ -30,6 +45,4 @@ pub fn Desk.suggest(edit self, plan: Plan?) {
   }
 }
 
-// All that a fork's screen is drawn from. It leaves out the case and the seed, since either would
-// lead to the secret.
-pub data Sight { visit: Visit, names: Names, stakes: Stakes, desk: Desk, warning: Text? }
+pub fn Desk.dismiss_notice(edit self) { @notice = none }

@@ -1,17 +1,20 @@
+import ./case { Case }
 import ./journey { Journey }
 import ./player { keys_to_guess, keys_to_prove }
 
-fn Practice.case(self) -> Case { @drill?.case else panic("no case is dealt") }
+fn Practice.case(self) -> Case { @play?.case else panic("no case is dealt") }
 
-fn Practice.explanation(self) -> Text { (@drill?.debrief else panic("no path was walked")).text() }
+fn Practice.explanation(self) -> Text {
+  (@play?.explanation else panic("no path was walked")).text()
+}
 
 fn Practice.type_keys(edit self, keys: Str) {
   for key in keys.chars {
-    match key {
-      'n' => @nudge()
-      '\r' => @confirm()
-      else => @desk.choose(key, @case().visit)
-    }
+    @act(match key {
+      'n' => :nudge
+      '\r' => :confirm
+      else => :at_desk(:choose(key))
+    })
   }
 }
 
@@ -72,11 +75,11 @@ test "a seed repeats its practice cases, and they match its journey's no more th
 
 // Who has come, what's posted, the safe path and each guide's pattern.
 fn Practice.summary(self) -> Text {
-  drill = @drill else panic("no case is dealt")
-  fork = drill.case.visit.fork
+  play = @play else panic("no case is dealt")
+  fork = play.case.visit.fork
   for route in fork.routes() {
-    :safe(cast) = drill.case.walk(route) else continue
-    guides = fork.guides().map(guide => "{drill.names.guide(guide)}={cast[Int(guide)].key}")
+    :safe(cast) = play.case.walk(route) else continue
+    guides = fork.guides().map(guide => "{play.names.guide(guide)}={cast[Int(guide)].key}")
     return "{fork.posted.map(it => "{it.key}").join("")} {route + 1} {guides.join(" ")}"
   }
 
@@ -132,7 +135,7 @@ test "the Parrot at the falls deals nothing, and changes no tally or later case"
   var practice = Practice.new(1)
   practice.toggle_pick(:parrot)
   practice.deal(:falls)
-  expect practice.drill is none and practice.refused == :falls and practice.pick == :parrot
+  expect practice.play is none and practice.refused == :falls and practice.pick == :parrot
   expect practice.tallies == Practice.new(1).tallies
 
   practice.toggle_pick(:parrot)

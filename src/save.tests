@@ -49,7 +49,7 @@ test "practice goes on to new cases after a restart, and the unfinished one is g
   var stopped = restarted(game)
   expect press(edit stopped, "").text() == press(edit game, "\t").text()
   expect press(edit stopped, "4").text() == press(edit game, "4").text()
-  expect stopped.practice.drill?.case == game.practice.drill?.case
+  expect stopped.practice.play?.case == game.practice.play?.case
 }
 
 fn sample() -> List<u8> {

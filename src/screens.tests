@@ -4,11 +4,11 @@ import extra/tui { Frame }
 import ./app { App }
 import ./board
 import ./climb { Stage }
-import ./desk { Sight }
 import ./fork { Visit }
 import ./guides { Exchange, Pattern, World }
 import ./model
 import ./places
+import ./play { Sight }
 import ./player { keys_for, press }
 
 const scroll_bar = "┃"

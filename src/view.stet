@@ -7,11 +7,10 @@ import ./app { App }
 import ./board
 import ./case
 import ./climb { Stage }
-import ./desk { Desk }
-import ./fork { Visit }
 import ./guides { Pattern }
 import ./ink
 import ./journey
+import ./play { Action }
 import ./practice { Practice }
 import ./story
 
@@ -23,7 +22,7 @@ pub fn show(edit app: App) {
   claim never uses journey.Journey.ask except [take_fork_keys]
   claim never uses journey.Journey.walk except [take_fork_keys]
   claim never uses journey.Journey.nudge except [take_fork_keys]
-  claim never uses Practice.nudge except [take_practice_keys]
+  claim never uses Practice.act except [take_practice_keys]
 
   ui.with_size((columns, rows) => {
     if columns < board.min_columns or rows < board.min_rows {
@@ -46,7 +45,7 @@ fn show_screen(edit app: App) {
     show_help(edit app)
   } else if not app.is_at_camp {
     show_journey(edit app)
-  } else if app.practice.drill is none {
+  } else if app.practice.play is none {
     show_camp(edit app)
   } else {
     show_practice(edit app.practice, app.warning())
@@ -158,6 +157,43 @@ fn show_journey(edit app: App) {
 // The claims in `show` allow no other way to the handler, so nothing can make up keys for it.
 fn take_fork_keys(edit app: App) { ui.on_event(event => handle_fork_key(edit app, event)) }
 
+// Returns false for a key that's left to the rest of the view.
+fn handle_fork_key(edit app: App, event: Event) -> Bool uses nothing {
+  action = action_for(pressed_key(event) else return false)
+  app.desk.dismiss_notice()
+  match action {
+    :nudge => app.nudge()
+    :confirm => app.confirm()
+    :at_desk(it) => app.desk.act(it, app.journey.case.visit)
+  }
+
+  action != :at_desk(:other_key)
+}
+
+// This is given no journey, so it can neither change one nor show anything of one.
+fn show_practice(edit practice: Practice, warning: Text?) {
+  play = practice.play else panic("a case has been dealt")
+  if play.explanation is some(page) {
+    page.show("practice debrief", keys_with_camp("Space", "another case"), warning)
+    if ui.is_pressed(:char(' ')) { practice.deal(play.names.stage) }
+  } else {
+    ui.canvas((edit frame) => board.draw(edit frame, play.sight(:practice, warning)))
+    take_practice_keys(edit practice)
+  }
+}
+
+fn take_practice_keys(edit practice: Practice) { on_action(action => practice.act(action)) }
+
+// Calls `act` for each key that's pressed at a fork.
+fn on_action(act: fn(Action)) {
+  ui.on_event(event => {
+    key = pressed_key(event) else return false
+    action = action_for(key)
+    act(action)
+    action != :at_desk(:other_key)  // That key is left to the rest of the view.
+  })
+}
+
 fn pressed_key(event: Event) -> Key? {
   match event {
     :key(key, :plain | :shift) => key
@@ -166,59 +202,19 @@ fn pressed_key(event: Event) -> Key? {
   }
 }
 
-// Returns false for a key that's left to the rest of the view.
-fn handle_fork_key(edit app: App, event: Event) -> Bool uses nothing {
-  key = pressed_key(event) else return false
-  app.desk.notice = none
+fn action_for(key: Key) -> Action {
   match key {
-    :char('n' | 'N') => app.nudge()
-    :enter => app.confirm()
-    else => return handle_desk_key(edit app.desk, app.journey.case.visit, key)
+    :char('n' | 'N') => :nudge
+    :enter => :confirm
+    :char(' ') => :at_desk(:cycle_mark)
+    :char('x' | 'X') => :at_desk(:cross_out)
+    :up => :at_desk(:move_cursor(-1, 0))
+    :down => :at_desk(:move_cursor(1, 0))
+    :left => :at_desk(:move_cursor(0, -1))
+    :right => :at_desk(:move_cursor(0, 1))
+    :backspace => :at_desk(:undo)
+    :escape => :at_desk(:clear)
+    :char(letter) if letter is not 'q' | 'Q' | '?' => :at_desk(:choose(letter.lower_ascii()))
+    else => :at_desk(:other_key)
   }
-
-  true
-}
-
-// This is given no journey, so it can neither change one nor show anything of one.
-fn show_practice(edit practice: Practice, warning: Text?) {
-  drill = practice.drill else panic("a case has been dealt")
-  if drill.debrief is some(page) {
-    page.show("practice debrief", keys_with_camp("Space", "another case"), warning)
-    if ui.is_pressed(:char(' ')) { practice.deal(drill.names.stage) }
-  } else {
-    ui.canvas((edit frame) => board.draw(edit frame, drill.sight(practice.desk, warning)))
-    take_practice_keys(edit practice, drill.case.visit)
-  }
-}
-
-fn take_practice_keys(edit practice: Practice, visit: Visit) {
-  ui.on_event(event => {
-    key = pressed_key(event) else return false
-    practice.desk.notice = none
-    match key {
-      :char('n' | 'N') => practice.nudge()
-      :enter => practice.confirm()
-      else => return handle_desk_key(edit practice.desk, visit, key)
-    }
-
-    true
-  })
-}
-
-fn handle_desk_key(edit desk: Desk, visit: Visit, key: Key) -> Bool {
-  match key {
-    :char('q' | 'Q' | '?') => return false
-    :char(' ') => desk.notebook.cycle(visit)
-    :char('x' | 'X') => desk.notebook.cross_out(visit)
-    :up => desk.notebook.move(visit, -1, 0)
-    :down => desk.notebook.move(visit, 1, 0)
-    :left => desk.notebook.move(visit, 0, -1)
-    :right => desk.notebook.move(visit, 0, 1)
-    :char(letter) => desk.choose(letter.lower_ascii(), visit)
-    :backspace => desk.undo()
-    :escape => desk.clear()
-    else => return false
-  }
-
-  true
 }
