@@ -7,12 +7,13 @@ limits src/main.stet
 
   // Each of these could tell a case's secret, if it were tried on a copy or compared with a guess.
   only src/climb, src/case may use src/case.Case.checked
-  only src/journey, src/play may use src/case.Case.ask, src/case.Case.walk
-  only src/practice may use src/play.Play.act
+  only src/play may use src/case.Case.ask, src/case.Case.walk
+  only src/journey, src/practice may use src/play.Play.act
+  only src/journey may use src/play.Play.resumed, src/play.Play.explain
   only src/journey may use src/climb.Stage.generate
   only src/climb, src/practice may use src/climb.Stage.generate_posting
-  only src/app may use src/journey.Journey.new, src/journey.Journey.ask, src/journey.Journey.walk
-  only src/view may use src/app.App.confirm, src/practice.Practice.act
+  only src/app may use src/journey.Journey.new, src/journey.Journey.resumed, src/journey.Journey.act
+  only src/view may use src/app.App.act, src/practice.Practice.act
   only src/case may use src/case.Case.follow
 
   // A save's bytes hold the secret.
@@ -20,5 +21,5 @@ limits src/main.stet
   only src/keeper may use src/save.Save.encode, src/save.decode
 
   // A plan reaches the player only as a nudge, which has its price, or after the fork.
-  only src/case, src/climb, src/journey, src/play, src/explain may use src/solver.best_plan
+  only src/case, src/climb, src/play, src/explain may use src/solver.best_plan
   only src/debrief may use src/explain.stet

@@ -1,14 +1,10 @@
 // The state of the interface, and what the player can do to it.
 import ./camp { Camp, Standing }
 import ./debrief
-import ./desk { Desk }
-import ./guides { Route }
 import ./journey { Journey, Score }
-import ./page { Page }
-import ./play { Sight }
+import ./play { Action, Sight }
 import ./practice { Practice }
 import ./save { Save }
-import ./solver { Plan }
 
 // A seed that's picked at random is short enough to pass on to a friend.
 fn random_seed() -> Int { Random.below(1_000_000) }
@@ -28,21 +24,16 @@ pub type App {
   // It's done at the camp, and only the camp's screen shows it.
   pub practice: Practice,
   pub readonly journey: Journey,
-  pub desk: Desk = Desk.new(),
-  // This takes a search to write, so it's kept and not worked out for each frame.
-  pub readonly debrief: Page = Page.new(),
 }
   claim every pub method except [move_on, start_journey] {
-    @journey.case.world() == (old @journey.case).world()
+    @journey.play.case.world() == (old @journey.play.case).world()
   }
 
-  // Putting a question together costs nothing, and nor does making camp.
-  claim every pub method except [confirm, nudge, move_on, start_journey] {
-    identical(@journey, old @journey)
-  }
+  // Making camp costs nothing.
+  claim every pub method except [act, move_on, start_journey] { identical(@journey, old @journey) }
 
   // The best journey is never forgotten, or replaced by a worse one.
-  claim every pub method except [confirm] { @best == old @best }
+  claim every pub method except [act] { @best == old @best }
   claim every pub method {
     if old @best is some(before) {
       @best is some(after)
@@ -56,12 +47,13 @@ pub fn App.new(seed: Int) -> App {
 }
 
 pub fn App.saved(self) -> Save {
-  claim identical(result.journey, @journey) and identical(result.notebook, @desk.notebook)
+  claim @journey.is_saved_as(result.journey)
+    and identical(result.notebook, @journey.play.desk.notebook)
   claim result.best == @best and result.tallies == @practice.tallies
 
   Save {
-    journey: @journey,
-    notebook: @desk.notebook,
+    journey: @journey.saved(),
+    notebook: @journey.play.desk.notebook,
     best: @best,
     tallies: @practice.tallies,
     practice_rng: @practice.rng,
@@ -70,15 +62,11 @@ pub fn App.saved(self) -> Save {
 
 // The game at the camp, with all that was saved.
 pub fn App.resumed(save: Save) -> App {
-  var desk = Desk.new()
-  desk.notebook = save.notebook
   App {
     is_at_camp: true,
     best: save.best,
     practice: Practice.resumed(save.tallies, save.practice_rng),
-    journey: save.journey,
-    desk,
-    debrief: explanation(save.journey),
+    journey: Journey.resumed(save.journey, save.notebook),
   }
 }
 
@@ -90,8 +78,8 @@ pub fn App.launch(save: Save?, seed: Int?) -> App {
       and result.practice.tallies == kept.tallies
       and if seed is none or kept.journey.is_under_way() {
         result.is_at_camp
-          and identical(result.journey, kept.journey)
-          and identical(result.desk.notebook, kept.notebook)
+          and result.journey.is_saved_as(kept.journey)
+          and identical(result.journey.play.desk.notebook, kept.notebook)
       }
   }
 
@@ -120,20 +108,12 @@ pub fn App.warning(self) -> Text? {
 
 // Whether the game isn't being saved, and has been played.
 pub fn App.is_at_risk(self) -> Bool {
-  has_journeyed = @journey.is_under_way() or @journey.phase is :crossed | :stranded
+  has_journeyed = @journey.is_under_way() or @journey.has_ended()
   has_records = @best is not none or @practice.tallies.any(tally => tally.tried > 0)
   @save_problem is not none and (has_journeyed or has_records)
 }
 
-pub fn App.sight(self) -> Sight {
-  Sight {
-    visit: @journey.case.visit,
-    names: @journey.names,
-    stakes: @journey.stakes(),
-    desk: @desk,
-    warning: @warning(),
-  }
-}
+pub fn App.sight(self) -> Sight { @journey.play.sight(@journey.stakes(), @warning()) }
 
 pub fn App.camp(self) -> Camp {
   standing: Standing = match @journey.phase {
@@ -167,39 +147,21 @@ pub fn App.start_journey(edit self) {
   self = App { journey, best: @best, practice: @practice, save_problem: @save_problem }
 }
 
-// Puts the next step of a sure plan in the draft, for the player to take or leave.
-pub fn App.nudge(edit self) {
-  claim @journey.case == old @journey.case
+// Acts at the journey's fork.
+pub fn App.act(edit self, action: Action) uses nothing {
+  spec before = old @journey.play
+  spec walked = before.route_walked_by(action)
+  claim @journey.play.follows_from(before, action)
 
-  // Whatever it suggests is the first step of a sure plan, and has been paid for.
-  claim if @desk.draft != old @desk.draft or @journey.was_nudged != old @journey.was_nudged {
-    @journey.was_nudged and any plan: Plan {
-      visit = @journey.case.visit
-      plan.is_sure(visit.fork, visit.heard, visit.questions_left()) and match plan {
-        :ask(question, _, _) => @desk.draft == :ready(question)
-        :go(route) => @desk.draft == :facing(route)
-      }
-    }
-  }
-
-  @desk.suggest(@journey.nudge())
-}
-
-pub fn App.confirm(edit self) {
-  spec before = old @journey.case.visit.heard
-  claim match old @desk.draft {
-    :ready(question) => {
-      heard = @journey.case.visit.heard
-      heard.size == before.size + 1
-        and heard[..before.size] == before
-        and heard[before.size].question == question
-    }
-    :facing(route) => @journey.phase is :walked(taken, _) and taken == route
-    :empty | :addressed(_) | :about(_, _) | :leaving => identical(@journey, old @journey)
+  // Putting a question together costs nothing.
+  claim if walked is some(route) {
+    @journey.phase is :walked(taken, _) and taken == route
+  } else {
+    @journey.differs_only_in_play(old @journey)
   }
 
   // Only a journey that has just passed its last fork becomes the best, and none better is missed.
-  claim if old @desk.draft is :facing(_) and @journey.crossings.size == 9 {
+  claim if walked is not none and @journey.crossings.size == 9 {
     stars = @journey.stars()
     @best is some(best)
       and (@best == old @best or (best.stars == stars and best.lanterns == @journey.lanterns))
@@ -209,48 +171,21 @@ pub fn App.confirm(edit self) {
   }
 
   // A wrong turn is explained from this fork's transcript and the path taken, and nothing else.
-  claim if old @desk.draft is :facing(route) and @journey.phase is :walked(_, :wrong) {
+  claim if walked is some(route) and @journey.phase is :walked(_, :wrong) {
     if debrief.wrong_turn(
-      @journey.case.visit,
-      @journey.names,
+      before.case.visit,
+      before.names,
       route,
-      @journey.stakes(),
+      (old @journey).stakes(),
     ) returns page {
-      identical(@debrief, page)
+      @journey.play.explanation is some(shown) and identical(shown, page)
     }
   }
 
-  match @desk.draft {
-    :ready(question) => @journey.ask(question) catch _ { panic("a draft can always be asked") }
-    :facing(route) => @walk(route)
-    :empty | :addressed(_) | :about(_, _) | :leaving => return
-  }
-
-  @desk.clear()
-}
-
-fn App.walk(edit self, route: Route) {
-  @journey.walk(route)
+  @journey.act(action)
   if @journey.score() is some(score) and (@best.map(best => score.beats(best)) else true) {
     @best = score
   }
-
-  @debrief = explanation(@journey)
 }
 
-// It's blank unless a path has just been walked.
-fn explanation(journey: Journey) -> Page {
-  :walked(route, outcome) = journey.phase else return Page.new()
-  visit = journey.case.visit
-  if outcome is :safe(cast) {
-    crossing = journey.crossings[Int(journey.stage())]
-    debrief.right_turn(visit, journey.names, route, cast, crossing, journey.stakes())
-  } else {
-    debrief.wrong_turn(visit, journey.names, route, journey.stakes())
-  }
-}
-
-pub fn App.move_on(edit self) {
-  @journey.move_on()
-  @desk = Desk.new()
-}
+pub fn App.move_on(edit self) { @journey.move_on() }

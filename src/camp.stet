@@ -7,7 +7,7 @@ import ./journey { Score }
 import ./page { Page }
 import ./places
 import ./practice { Tallies }
-import ./stakes { Progress }
+import ./stakes { Progress, count_stars }
 import ./words
 
 // Where the journey has got to, or how it ended.
@@ -81,11 +81,12 @@ fn Camp.add_patterns(self, edit page: Page) {
 fn Camp.journey_summary(self) -> Text {
   stage = @progress.stage
   fork = "fork {Int(stage) + 1} of {Stage.all.size}"
-  score = describe(Score { stars: @progress.stars, lanterns: @progress.lanterns })
+  star_count = count_stars(@progress.crossings)
+  score = describe(Score { stars: star_count, lanterns: @progress.lanterns })
   match @standing {
     :on_the_way => "{places.place(stage).title}, {fork}, with {score}"
     :crossed => "You reached the ship with {score}"
-    :stranded => "Your last lantern went out at {fork}, with {stars(@progress.stars)}"
+    :stranded => "Your last lantern went out at {fork}, with {stars(star_count)}"
   }
 }
 

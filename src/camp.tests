@@ -63,9 +63,9 @@ test "a score is ranked by stars, and then by lanterns" {
 test "a journey is the best one from its last step, and outlasts a new journey" {
   set_time_limit(120s)
   var game = app.starting_at(:cliffs, 1)
-  _ = press(edit game, keys_to_guess(game.journey.case, false) + " ")
+  _ = press(edit game, keys_to_guess(game.journey.play.case, false) + " ")
   expect game.best is none
-  _ = press(edit game, keys_to_prove(game.journey.case))
+  _ = press(edit game, keys_to_prove(game.journey.play.case))
   if each(false, true) {
     expect press(edit game, " \t").contains("You reached the ship with 9 stars and 2 lanterns")
     _ = press(edit game, each("j", " \r"))
@@ -147,7 +147,7 @@ test "practice leaves the journey alone, and looks the same whatever the journey
   var game = App.new(1)
   fork = press(edit game, "a1\rx\x1b[Bab")
   before = game.journey
-  visit = before.case.visit
+  visit = before.play.case.visit
   other = visit.fork.worlds_fitting(visit.heard).first_where(world => world.safe == 0)
   var twin = app.with_secret(game, other else panic("either path could be safe"), 2)
 

@@ -4,7 +4,7 @@ import ./climb { Stage }
 import ./ink { faint, gold, run, strong }
 import ./journey { max_lanterns }
 import ./places
-import ./stakes { Crossing, Progress, Stakes }
+import ./stakes { Crossing, Progress, Stakes, count_stars }
 
 // `elevation` is a percentage of the picture's height, and `growth` repeats along the ground.
 data Scenery { elevation: Int, ground: u8, growth: Str }
@@ -55,7 +55,7 @@ fn draw_title(edit frame: Frame, stage: Stage, stakes: Stakes, left: Int, width:
 fn stars_and_lanterns(progress: Progress) -> List<Run> {
   [
     run("Stars ", faint),
-    run("{progress.stars}", gold),
+    run("{count_stars(progress.crossings)}", gold),
     run("   Lanterns ", faint),
     run("●".repeat(progress.lanterns), gold),
     run("○".repeat(max_lanterns - progress.lanterns), faint),

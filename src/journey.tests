@@ -1,18 +1,21 @@
 import ./case
-import ./guides { World }
+import ./guides { Question, World }
+import ./play
+import ./player { keys_for }
 import ./solver
+import ./view
 
 // A journey that has reasoned its way to `stage`.
 pub fn starting_at(stage: Stage, seed: Int) -> Journey {
   var rng = random.new(seed)
-  names = Names { stage, party: Party.gather(edit rng) }
+  play = deal(stage, edit rng)
   crossings = List.filled(Int(stage), Crossing.reasoned)
-  Journey { seed, names, case: stage.generate(edit rng), crossings, rng }
+  Journey { seed, play, crossings, rng }
 }
 
 // The same journey with another secret, and other luck to come.
 pub fn with_secret(journey: Journey, secret: World, seed: Int) -> Journey {
-  Journey { ..journey, seed, case: case.with_secret(journey.case, secret), rng: random.new(seed) }
+  Journey { ..journey, seed, play: play.with_secret(journey.play, secret), rng: random.new(seed) }
 }
 
 // A journey that has ended, on the far shore or with no lantern left.
@@ -21,22 +24,34 @@ pub fn ended(crossings: [Crossing], lanterns: Size) -> Journey {
   stage = Stage.all[min(crossings.size, Stage.all.size - 1)]
   Journey {
     ..start,
-    names: Names { ..start.names, stage },
-    case: case.with_allowance(start.case, stage.allowance()),
+    play: Play.new(
+      Names { ..start.play.names, stage },
+      case.with_allowance(start.play.case, stage.allowance()),
+    ),
     phase: if lanterns == 0 { :stranded } else { :crossed },
     lanterns,
     crossings,
   }
 }
 
+fn Journey.type_keys(edit self, keys: Str) {
+  @act(:at_desk(:clear))  // A nudge leaves its suggestion in the draft.
+  for action in view.actions_for(keys) { @act(action) }
+}
+
+fn Journey.ask(edit self, question: Question) { @type_keys(keys_for(question)) }
+
+fn Journey.walk(edit self, route: Route) { @type_keys("g{route + 1}\r") }
+
 fn Journey.route_that_is(self, is_safe: Bool) -> Route {
-  routes = @case.visit.fork.routes().filter(route => (@case.walk(route) is :safe(_)) == is_safe)
+  routes =
+    @play.case.visit.fork.routes().filter(route => (@play.case.walk(route) is :safe(_)) == is_safe)
   routes[0]
 }
 
 fn Journey.reason_it_out(edit self) {
   loop {
-    visit = copy @case.visit
+    visit = copy @play.case.visit
     match solver.best_plan(visit.fork, visit.heard, visit.questions_left()) else panic("no plan") {
       :ask(question, _, _) => @ask(question)
       :go(route) => return @walk(route)
@@ -67,7 +82,7 @@ test "each wrong turn costs a lantern and brings a fresh case, and the third end
   var journey = Journey.new(1)
   for lanterns in [3, 2, 1] {
     expect journey.phase == :questioning and journey.stage() == :landing
-    expect journey.lanterns == lanterns and journey.case.visit.heard.is_empty()
+    expect journey.lanterns == lanterns and journey.play.case.visit.heard.is_empty()
     journey.ask(Question { to: :a, topic: :is_safe(0) })
     journey.walk(journey.route_that_is(false))
     journey.move_on()
@@ -87,7 +102,7 @@ test "a wrong turn doesn't change the island's next fork" {
   astray.leave(true)
   straight.leave(true)
   expect astray.stage() == :dunes and straight.stage() == :dunes
-  expect astray.names == straight.names and astray.case == straight.case
+  expect astray.play.names == straight.play.names and astray.play.case == straight.play.case
 }
 
 type Move = ask(u8) | nudge | go_astray | go_on
@@ -108,13 +123,13 @@ test "each try at a fork has the same guides and case, whatever was done before"
   set_time_limit(120s)
   var journey = Journey.new(seed), wrong_turns = 0
   for move in moves {
-    visit = journey.case.visit
+    visit = journey.play.case.visit
     match move {
       :ask(pick) if visit.questions_left() > 0 => {
         questions = visit.fork.questions()
         journey.ask(questions[pick % questions.size])
       }
-      :nudge => _ = journey.nudge()
+      :nudge => journey.act(:nudge)
       :go_astray if journey.lanterns > 1 => {
         journey.leave(false)
         wrong_turns += 1
@@ -128,15 +143,16 @@ test "each try at a fork has the same guides and case, whatever was done before"
 
     if move is :go_astray | :go_on {
       straight = straight_to(seed, journey.stage(), wrong_turns)
-      expect journey.names == straight.names and journey.case == straight.case
+      expect journey.play.names == straight.play.names and journey.play.case == straight.play.case
     }
   }
 }
 
 // Whether two journeys are alike in every way, down to their secrets and the luck to come.
 pub fn is_same(one: Journey, other: Journey) -> Bool {
-  (one.seed, one.names, one.case, one.phase) == (other.seed, other.names, other.case, other.phase)
-    and (one.lanterns, one.was_nudged) == (other.lanterns, other.was_nudged)
+  (one.seed, one.play.names, one.play.case, one.phase)
+      == (other.seed, other.play.names, other.play.case, other.phase)
+    and (one.lanterns, one.play.was_nudged) == (other.lanterns, other.play.was_nudged)
     and one.crossings == other.crossings
     and one.rng.stand_in() == other.rng.stand_in()
 }

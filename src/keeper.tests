@@ -94,7 +94,7 @@ test "--seed only offers its island while a journey is under way" with scenarios
     press(game, "{escape} ", ["The Singing Dunes  fork 2 of 9", "3 questions left"])
     press(game, "\tjj", ["fork 1 of 9", "Stars 0   Lanterns ●●●"])
     kill(game)
-    expect journey.is_same(saved().journey, Journey.new(2))
+    expect journey.is_same(saved_journey(), Journey.new(2))
   })
 }
 
@@ -118,13 +118,15 @@ test "practice is tallied and saved, and leaves the journey alone" with scenario
 
 fn save_bytes() -> List<u8> { read_file_bytes("S") else panic("there's no save") }
 
-fn saved() -> save.Save { save.decode(save_bytes()) else panic("it can't be read") }
+fn saved_journey() -> Journey {
+  App.resumed(save.decode(save_bytes()) else panic("it can't be read")).journey
+}
 
 // The keys for a journey on island 1, where each letter proves, guesses or takes a wrong turn.
 fn keys_to_travel(turns: Str) -> Text {
   var game = App.new(1), keys = ""
   for turn in turns.chars {
-    case = game.journey.case
+    case = game.journey.play.case
     step = if turn == 'p' { keys_to_prove(case) } else { keys_to_guess(case, turn == 'g') }
     _ = player.press(edit game, "{step} ")
     keys.add("{step} ")
@@ -244,7 +246,7 @@ test "of two games that start at once, exactly one plays" with scenarios {
     expect games.count(game => game.exit_code() == 1) == 1
     winner = games.first_where(game => game.exit_code() is none) else panic("neither plays")
     press(winner, " a1\r", ["2 questions left"])
-    expect saved().journey.case.visit.heard.size == 1
+    expect saved_journey().play.case.visit.heard.size == 1
   })
 }
 
@@ -261,8 +263,8 @@ test "whatever fails, a result that was shown with no warning is in the save" wi
     was_shown = screen(game).contains("A wrong turn:")
     was_warned = screen(game).contains("isn't being saved")
     scenarios.power_loss()
-    kept = saved().journey
-    expect kept.case.visit.heard.size == 1
+    kept = saved_journey()
+    expect kept.play.case.visit.heard.size == 1
     expect kept.lanterns == 2 or was_warned or not was_shown
   })
 }
@@ -277,7 +279,7 @@ test "after a panic while the save is looked at, the game goes on and is saved" 
       press(game, "g1\r", ["A wrong turn:"])
     })
 
-    expect saved().journey.lanterns == 2
+    expect saved_journey().lanterns == 2
     expect_refused("is in use")
   })
 }
@@ -513,7 +515,7 @@ test "the ending's Enter starts the island that --seed offered" with scenarios {
     press(game, "", ["1 lantern\n"])
     press(game, " g1\r ", ["--seed 1."])
     press(game, "\r", ["fork 1 of 9", "a Ada", "b Basil", "Lanterns ●●●"])
-    expect journey.is_same(saved().journey, Journey.new(2))
+    expect journey.is_same(saved_journey(), Journey.new(2))
     press(game, "\t", ["THE CAMP"])
     expect not screen(game).contains("will start island")
   })

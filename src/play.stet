@@ -4,6 +4,7 @@ import ./debrief
 import ./desk { Desk, DeskAction }
 import ./fork { Visit }
 import ./guides { Exchange, Route }
+import ./notebook { Notebook }
 import ./page { Page }
 import ./solver { Plan }
 import ./stakes { Crossing, Stakes }
@@ -26,6 +27,18 @@ pub type Play {
   }
 
 pub fn Play.new(names: Names, take case: Case) -> Play { Play { names, case } }
+
+// The case as a save left it.
+pub fn Play.resumed(
+  names: Names,
+  take case: Case,
+  was_nudged: Bool,
+  take notebook: Notebook,
+) -> Play {
+  var desk = Desk.new()
+  desk.notebook = notebook
+  Play { names, case, was_nudged, desk }
+}
 
 // Whether there has been a question, a nudge or a walk.
 pub fn Play.is_tried(self) -> Bool {
@@ -82,7 +95,7 @@ fn Play.confirm(edit self, stakes: Stakes) -> Walk? {
     }
     :facing(route) => {
       walk = Walk { route, outcome: @case.walk(route) }
-      @explanation = @explain(walk, stakes)
+      @explain(walk, stakes)
       @desk.clear()
       walk
     }
@@ -90,9 +103,10 @@ fn Play.confirm(edit self, stakes: Stakes) -> Walk? {
   }
 }
 
-fn Play.explain(self, walk: Walk, stakes: Stakes) -> Page {
+// A save doesn't hold the explanation, so a journey that's resumed has it written again.
+pub fn Play.explain(edit self, walk: Walk, stakes: Stakes) {
   Walk { route, outcome } = walk
-  match outcome {
+  @explanation = match outcome {
     :safe(cast) => debrief.right_turn(@case.visit, @names, route, cast, @crossing(route), stakes)
     :wrong => debrief.wrong_turn(@case.visit, @names, route, stakes)
   }

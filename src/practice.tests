@@ -1,6 +1,7 @@
 import ./case { Case }
 import ./journey { Journey }
 import ./player { keys_to_guess, keys_to_prove }
+import ./view
 
 fn Practice.case(self) -> Case { @play?.case else panic("no case is dealt") }
 
@@ -9,13 +10,7 @@ fn Practice.explanation(self) -> Text {
 }
 
 fn Practice.type_keys(edit self, keys: Str) {
-  for key in keys.chars {
-    @act(match key {
-      'n' => :nudge
-      '\r' => :confirm
-      else => :at_desk(:choose(key))
-    })
-  }
+  for action in view.actions_for(keys) { @act(action) }
 }
 
 fn dealt(stage: Stage, seed: Int) -> Practice {
@@ -65,7 +60,7 @@ test "a seed repeats its practice cases, and they match its journey's no more th
       practice.deal(:landing)
       again.deal(:landing)
       expect practice.case() == again.case()
-      if practice.case() == Journey.new(seed).case { matches.increment(deal) }
+      if practice.case() == Journey.new(seed).play.case { matches.increment(deal) }
     }
   }
 

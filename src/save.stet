@@ -2,12 +2,12 @@
 import bytes { Bytes }
 import crc
 import random { Rng }
-import ./journey { Journey, Score }
+import ./journey { SavedJourney, Score }
 import ./notebook { Notebook }
 import ./practice { Tallies }
 
 pub data Save {
-  journey: Journey,
+  journey: SavedJourney,
   notebook: Notebook,
   best: Score?,
   tallies: Tallies,

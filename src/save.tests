@@ -33,7 +33,7 @@ test "a game that's restarted after every move plays just as one that never stop
 test "at every fork, the case, either explanation and what follows it come back as they were" {
   set_time_limit(120s)
   var game = app.starting_at(each(Stage.all), 1)
-  for keys in ["a1\rx\x1b[A ", keys_to_guess(game.journey.case, each(false, true)), " "] {
+  for keys in ["a1\rx\x1b[A ", keys_to_guess(game.journey.play.case, each(false, true)), " "] {
     var stopped = restarted(game)
     screen = press(edit game, keys, (80, 100)).runs()
     expect press(edit stopped, " {keys}", (80, 100)).runs() == screen

@@ -14,8 +14,8 @@ import ./player { keys_for, press }
 const scroll_bar = "┃"
 
 fn secret_of(game: App) -> World {
-  for safe in game.journey.case.visit.fork.routes() {
-    if game.journey.case.walk(safe) is :safe(cast) { return World { safe, cast } }
+  for safe in game.journey.play.case.visit.fork.routes() {
+    if game.journey.play.case.walk(safe) is :safe(cast) { return World { safe, cast } }
   }
 
   panic("one path is safe")
@@ -43,8 +43,8 @@ fn posted_rows(posted: [Pattern]) -> List<Text> {
 }
 
 fn expect_posted(screen: Str, game: App) {
-  fork = game.journey.case.visit.fork
-  names = game.journey.names
+  fork = game.journey.play.case.visit.fork
+  names = game.journey.play.names
   expect section(screen, "Patterns") == posted_rows(fork.posted)
   expect screen.contains("with one left over") == (fork.posted.size > fork.guide_count)
   for guide in fork.guides() { expect screen.contains("{guide.name} {names.guide(guide)}") }
@@ -54,7 +54,7 @@ fn expect_posted(screen: Str, game: App) {
 }
 
 fn expect_transcript(screen: Str, game: App, heard: [Exchange]) {
-  names = game.journey.names
+  names = game.journey.play.names
   allowance = names.stage.par + names.stage.spare
   rows = section(screen, "Transcript")
   expect rows.size == allowance and screen.contains("Transcript: {allowance - heard.size} question")
@@ -80,7 +80,7 @@ test "at every fork, the screen has what's posted, each answer and the questions
   size = each((80, 24), (120, 38))
   var game = app.starting_at(stage, size.0), rng = random.new(size.0)
   secret = secret_of(game)
-  questions = rng.sample(game.journey.case.visit.fork.questions(), stage.allowance())
+  questions = rng.sample(game.journey.play.case.visit.fork.questions(), stage.allowance())
   for count in 0..=questions.size {
     // None of these keys may use up a question, or disturb the guides.
     screen = press(edit game, "ab1\x7f\x7f\x7fg1\x7f\x7f\r x??", size).text()
@@ -89,7 +89,7 @@ test "at every fork, the screen has what's posted, each answer and the questions
     _ = press(edit game, keys_for(questions[count % questions.size]))
   }
 
-  expect game.journey.case.visit.heard.size == stage.allowance() and secret_of(game) == secret
+  expect game.journey.play.case.visit.heard.size == stage.allowance() and secret_of(game) == secret
 }
 
 test "at 80 by 24, whatever is posted can be read whole, with each pattern's marks beside it" {
@@ -122,12 +122,13 @@ test "a wrong turn's whole explanation is shown, by scrolling if the screen is s
   set_time_limit(120s)
   stage = each(Stage.ruins, Stage.cliffs)
   var game = app.starting_at(stage, 1), rng = random.new(1)
-  for question in rng.sample(game.journey.case.visit.fork.questions(), stage.allowance()) {
+  for question in rng.sample(game.journey.play.case.visit.fork.questions(), stage.allowance()) {
     _ = press(edit game, keys_for(question))
   }
 
   tall = press(edit game, "g{if secret_of(game).safe == 0 { 2 } else { 1 }}\r", (80, 200)).text()
-  expect squeezed(tall).starts_with(squeezed(game.debrief.text()))
+  explanation = (game.journey.play.explanation else panic("a path was walked")).text()
+  expect squeezed(tall).starts_with(squeezed(explanation))
 
   rows = tall.lines().map(line => squeezed(line))
   var seen = Set<Text>()
@@ -136,7 +137,7 @@ test "a wrong turn's whole explanation is shown, by scrolling if the screen is s
     seen.extend(screen.lines().map(line => squeezed(line.trim_suffix(scroll_bar))))
   }
 
-  expect game.debrief.text().lines().size > 24 and rows.all(row => seen.has(row))
+  expect explanation.lines().size > 24 and rows.all(row => seen.has(row))
 }
 
 test "the title and the ending count the stars and lanterns that were won and kept" {

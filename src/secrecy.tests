@@ -9,7 +9,7 @@ const sizes = [(80, 24), (120, 38)]
 
 // For each open path, a copy of the game with some other secret in which that path is safe.
 fn twins(game: App, edit rng: Rng) -> List<App> {
-  visit = game.journey.case.visit
+  visit = game.journey.play.case.visit
   var worlds = visit.fork.worlds_fitting(visit.heard), found = List<App>()
   rng.shuffle(edit worlds)
   for route in visit.fork.routes() {
@@ -27,7 +27,7 @@ fn expect_alike(take game: App, take twin: App, keys: Str) {
   for at, key in keys.char_list() {
     size = sizes[at % sizes.size]
     screens = (press(edit one, "{key}", size), press(edit other, "{key}", size))
-    if one.journey.case.visit != other.journey.case.visit { return }
+    if one.journey.play.case.visit != other.journey.play.case.visit { return }
     expect screens.0.runs() == screens.1.runs()
   }
 }
@@ -35,8 +35,9 @@ fn expect_alike(take game: App, take twin: App, keys: Str) {
 // Returns how many paths were wrong in both games.
 fn expect_wrong_turns_alike(game: App, twin: App) -> Int {
   var count = 0
-  for route in game.journey.case.visit.fork.routes() {
-    if game.journey.case.walk(route) != :wrong or twin.journey.case.walk(route) != :wrong {
+  for route in game.journey.play.case.visit.fork.routes() {
+    if game.journey.play.case.walk(route) != :wrong
+        or twin.journey.play.case.walk(route) != :wrong {
       continue
     }
 
@@ -56,7 +57,7 @@ test "at every fork, the screens and a wrong turn's explanation depend only on t
   // This faces each path, drafts a question, marks the notebook, reads the help and takes a nudge.
   idling = "g1\x7f2\x7f3\x7f4\x7f\x7fab1\x7f\x7f\x7f x??n\x7f\x7f\x7f"
   var rng = random.new(Int(stage)), game = app.starting_at(stage, Int(stage)), wrong_turns = 0
-  questions = rng.sample(game.journey.case.visit.fork.questions(), stage.allowance())
+  questions = rng.sample(game.journey.play.case.visit.fork.questions(), stage.allowance())
   for keys in questions.map(question => keys_for(question)) + [""] {
     for twin in twins(game, edit rng) {
       expect_alike(game, twin, "{idling}{keys}zz")
@@ -66,7 +67,7 @@ test "at every fork, the screens and a wrong turn's explanation depend only on t
     _ = press(edit game, keys)
   }
 
-  expect game.journey.case.visit.questions_left() == 0 and wrong_turns > 0
+  expect game.journey.play.case.visit.questions_left() == 0 and wrong_turns > 0
 }
 
 test "who has come to a fork is no clue to its secret, on arriving or after a wrong turn" {
@@ -75,8 +76,8 @@ test "who has come to a fork is no clue to its secret, on arriving or after a wr
     var game = App.new(seed)
     for attempt in 0..2 {
       journey = game.journey
-      outcomes = [journey.case.walk(0), journey.case.walk(1)]
-      seen.add("{attempt} {journey.names.guide(:a)} {journey.names.guide(:b)} {outcomes}")
+      outcomes = [journey.play.case.walk(0), journey.play.case.walk(1)]
+      seen.add("{attempt} {journey.play.names.guide(:a)} {journey.play.names.guide(:b)} {outcomes}")
       _ = press(edit game, if outcomes[0] == :wrong { "g1\r " } else { "g2\r " })
     }
   }

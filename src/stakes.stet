@@ -5,7 +5,9 @@ import ./climb { Stage }
 pub type Stakes = journey(Progress) | practice
 
 // How far the traveler has come.
-pub data Progress { stage: Stage, lanterns: Size, stars: Int, crossings: List<Crossing> }
+pub data Progress { stage: Stage, lanterns: Size, crossings: List<Crossing> }
 
 // How a fork was passed. Only `reasoned` earns a star.
 pub type Crossing = reasoned | nudged | lucky
+
+pub fn count_stars(crossings: [Crossing]) -> Int { crossings.count(how => how == :reasoned) }

@@ -1,3 +1,2 @@
 // The stakes as a journey begins.
-pub const on_a_journey =
-  Stakes.journey(Progress { stage: :landing, lanterns: 3, stars: 0, crossings: [] })
+pub const on_a_journey = Stakes.journey(Progress { stage: :landing, lanterns: 3, crossings: [] })

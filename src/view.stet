@@ -10,18 +10,17 @@ import ./climb { Stage }
 import ./guides { Pattern }
 import ./ink
 import ./journey
-import ./play { Action }
+import ./play { Action, Play }
 import ./practice { Practice }
 import ./story
 
 // This runs again after every key, so the state changes only inside a handler.
 pub fn show(edit app: App) {
   // A question is put, a path tried or a nudge given only in answer to a key that was pressed.
-  claim never uses case.Case.ask except [take_fork_keys, take_practice_keys]
-  claim never uses case.Case.walk except [take_fork_keys, take_practice_keys]
-  claim never uses journey.Journey.ask except [take_fork_keys]
-  claim never uses journey.Journey.walk except [take_fork_keys]
-  claim never uses journey.Journey.nudge except [take_fork_keys]
+  claim never uses case.Case.ask except [take_journey_keys, take_practice_keys]
+  claim never uses case.Case.walk except [take_journey_keys, take_practice_keys]
+  claim never uses Play.act except [take_journey_keys, take_practice_keys]
+  claim never uses journey.Journey.act except [take_journey_keys]
   claim never uses Practice.act except [take_practice_keys]
 
   ui.with_size((columns, rows) => {
@@ -136,38 +135,18 @@ fn confirm_new_journey(edit app: App) {
 }
 
 fn show_journey(edit app: App) {
-  match app.journey.phase {
-    :questioning => {
-      take_fork_keys(edit app)
-      ui.canvas((edit frame) => board.draw(edit frame, app.sight()))
-    }
-    :walked(_, _) => {
-      // It's Space and not Enter, so that one Enter too many doesn't skip the explanation.
-      app.debrief.show("debrief", keys_with_camp("Space", "go on"), app.warning())
-      if ui.is_pressed(:char(' ')) { app.move_on() }
-    }
-    :crossed | :stranded => {
-      story.ending(app.journey)
-        .show("ending", keys_with_camp("Enter", "another island"), app.warning())
-      if ui.is_pressed(:enter) { app.start_journey() }
-    }
+  if app.journey.has_ended() {
+    story.ending(app.journey)
+      .show("ending", keys_with_camp("Enter", "another island"), app.warning())
+    if ui.is_pressed(:enter) { app.start_journey() }
+  } else if app.journey.play.explanation is some(page) {
+    // It's Space and not Enter, so that one Enter too many doesn't skip the explanation.
+    page.show("debrief", keys_with_camp("Space", "go on"), app.warning())
+    if ui.is_pressed(:char(' ')) { app.move_on() }
+  } else {
+    take_journey_keys(edit app)
+    ui.canvas((edit frame) => board.draw(edit frame, app.sight()))
   }
-}
-
-// The claims in `show` allow no other way to the handler, so nothing can make up keys for it.
-fn take_fork_keys(edit app: App) { ui.on_event(event => handle_fork_key(edit app, event)) }
-
-// Returns false for a key that's left to the rest of the view.
-fn handle_fork_key(edit app: App, event: Event) -> Bool uses nothing {
-  action = action_for(pressed_key(event) else return false)
-  app.desk.dismiss_notice()
-  match action {
-    :nudge => app.nudge()
-    :confirm => app.confirm()
-    :at_desk(it) => app.desk.act(it, app.journey.case.visit)
-  }
-
-  action != :at_desk(:other_key)
 }
 
 // This is given no journey, so it can neither change one nor show anything of one.
@@ -181,6 +160,9 @@ fn show_practice(edit practice: Practice, warning: Text?) {
     take_practice_keys(edit practice)
   }
 }
+
+// The claims in `show` allow no way to act but these two, so nothing can make up keys.
+fn take_journey_keys(edit app: App) { on_action(action => app.act(action)) }
 
 fn take_practice_keys(edit practice: Practice) { on_action(action => practice.act(action)) }
 

@@ -7,6 +7,11 @@ fn press(edit app: App, keys: Str, size: (Int, Int) = (80, 24)) -> Text {
   session.render((edit provider) => with ui.View = edit provider { show(edit app) }).text()
 }
 
+// What these letters, digits and Enters do at a fork, for tests that need no screen.
+pub fn actions_for(keys: Str) -> List<Action> {
+  keys.char_list().map(key => action_for(if key == '\r' { :enter } else { :char(key) }))
+}
+
 // Returns the text on the screen after these keys are typed at the first fork of island 1.
 fn screen_after(keys: Str, size: (Int, Int) = (80, 24)) -> Text {
   var app = App.new(1)
@@ -128,7 +133,7 @@ test "two secrets that give the same answers give the same screens, up to a wron
   for seed in 0..150 {
     var app = App.new(seed)
     board_text = press(edit app, "abh\r")
-    known = "{app.journey.names.guide(:a)} {app.journey.names.guide(:b)} {app.journey.case.visit}"
+    known = "{app.journey.play.names.guide(:a)} {app.journey.play.names.guide(:b)} {app.journey.play.case.visit}"
     expect seen.get_or_insert(known, board_text) == board_text
 
     debrief_text = press(edit app, "g1\r", (80, 40))
