@@ -1,4 +1,6 @@
 // The state of the interface, and what the player can do to it.
+part quit
+
 import ./camp { Camp, Standing }
 import ./debrief
 import ./journey { Journey, Score }
@@ -9,19 +11,19 @@ import ./save { Save }
 // A seed that's picked at random is short enough to pass on to a friend.
 fn random_seed() -> Int { Random.below(1_000_000) }
 
+// Practice is done at the camp, and so is `j`'s question about giving up the journey.
+pub type Screen = journey | camp | new_journey_question
+
 pub type App {
+  // The help covers the screen, and `q`'s question covers both. Closing one shows what was below.
+  pub screen: Screen = :journey,
   pub is_reading_help: Bool = false,
-  pub is_confirming_quit: Bool = false,
-  // Whether a save has worked since `q` last asked, so that its warning was taken back.
-  pub has_saved_since_asking: Bool = false,
+  pub readonly quit_question: QuitQuestion = :closed,
   // Why the latest save failed, if it did.
-  pub save_problem: Text? = none,
-  pub is_at_camp: Bool = false,
-  pub is_confirming_new_journey: Bool = false,
+  pub readonly save_problem: Text? = none,
   // The island of the next new journey, if that isn't to be random.
   pub readonly offered_seed: Int? = none,
   pub readonly best: Score? = none,
-  // It's done at the camp, and only the camp's screen shows it.
   pub practice: Practice,
   pub readonly journey: Journey,
 }
@@ -63,7 +65,7 @@ pub fn App.saved(self) -> Save {
 // The game at the camp, with all that was saved.
 pub fn App.resumed(save: Save) -> App {
   App {
-    is_at_camp: true,
+    screen: :camp,
     best: save.best,
     practice: Practice.resumed(save.tallies, save.practice_rng),
     journey: Journey.resumed(save.journey, save.notebook),
@@ -77,7 +79,7 @@ pub fn App.launch(save: Save?, seed: Int?) -> App {
     result.best == kept.best
       and result.practice.tallies == kept.tallies
       and if seed is none or kept.journey.is_under_way() {
-        result.is_at_camp
+        result.screen == :camp
           and result.journey.is_saved_as(kept.journey)
           and identical(result.journey.play.desk.notebook, kept.notebook)
       }
@@ -106,13 +108,6 @@ pub fn App.warning(self) -> Text? {
   @save_problem.map(why => "The game isn't being saved: {why}")
 }
 
-// Whether the game isn't being saved, and has been played.
-pub fn App.is_at_risk(self) -> Bool {
-  has_journeyed = @journey.is_under_way() or @journey.has_ended()
-  has_records = @best is not none or @practice.tallies.any(tally => tally.tried > 0)
-  @save_problem is not none and (has_journeyed or has_records)
-}
-
 pub fn App.sight(self) -> Sight { @journey.play.sight(@journey.stakes(), @warning()) }
 
 pub fn App.camp(self) -> Camp {
@@ -135,7 +130,7 @@ pub fn App.camp(self) -> Camp {
 
 pub fn App.make_camp(edit self) {
   @is_reading_help = false
-  @is_at_camp = true
+  if @screen == :journey { @screen = :camp }
   @practice.leave()
 }
 
@@ -143,8 +138,9 @@ pub fn App.make_camp(edit self) {
 pub fn App.start_journey(edit self) {
   claim @practice.pick == old @practice.pick
 
-  journey = Journey.new(@offered_seed else random_seed())
-  self = App { journey, best: @best, practice: @practice, save_problem: @save_problem }
+  @journey = Journey.new(@offered_seed else random_seed())
+  @offered_seed = none
+  @screen = :journey
 }
 
 // Acts at the journey's fork.

@@ -28,7 +28,7 @@ test "Tab leads to the camp from every screen, which says so, and Space leads ba
 test "a window that's too small takes no Tab or j" {
   var game = App.new(1)
   _ = player.press(edit game, "\t", (79, 24))
-  expect not game.is_at_camp
+  expect game.screen == :journey
   _ = press(edit game, "a1\r\tj")
   _ = player.press(edit game, "j", (79, 24))
   expect game.journey.is_under_way()
@@ -186,7 +186,7 @@ test "a letter picks nothing in a dialog, on another screen or in a window that'
     ("\t", (79, 24)),
   )
   var game = App.new(1)
-  game.save_problem = "the disk is full"
+  game.note_save("the disk is full")
   _ = press(edit game, "a1\r\tt{keys}")
   for letter in "hlswrytfmpTF".chars {
     _ = player.press(edit game, "{letter}", size)
@@ -196,7 +196,7 @@ test "a letter picks nothing in a dialog, on another screen or in a window that'
 
 test "the camp fits at 80 by 24 with the offer, the warning, the patterns and a refusal" {
   var game = app.offering(app.starting_at(:dunes, 1), Int.min_value())
-  game.save_problem = "the disk is full"
+  game.note_save("the disk is full")
   screen = press(edit game, "\t" + each("", "y", "p5"))
   rows = screen.lines().map(line => "{line.trim()}")
   page = game.camp().page().text().lines().map(line => "{line.trim()}")

@@ -64,10 +64,9 @@ pub fn keep(edit app: App, makes_sure: Bool) -> io.Error? {
     keeper.last_tried = contents
     if keeper.location is some(location) {
       write(edit keeper.file, location, contents) catch e { failure = e }
-      app.save_problem = failure.map(e => "{e.reason}")
-      if failure is none { app.has_saved_since_asking = true }
+      app.note_save(failure.map(e => "{e.reason}"))
     } else {
-      app.save_problem = "there's no home folder"
+      app.note_save("there's no home folder")
     }
   }
 

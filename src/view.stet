@@ -36,13 +36,13 @@ pub fn show(edit app: App) {
 
   if ui.is_pressed(:char('?')) { app.is_reading_help = not app.is_reading_help }
   take_quit_key(edit app)
-  if app.is_confirming_quit { confirm_quit(edit app) }
+  if app.quit_question != :closed { show_quit_question(edit app) }
 }
 
 fn show_screen(edit app: App) {
   if app.is_reading_help {
     show_help(edit app)
-  } else if not app.is_at_camp {
+  } else if app.screen == :journey {
     show_journey(edit app)
   } else if app.practice.play is none {
     show_camp(edit app)
@@ -58,26 +58,17 @@ fn is_letter_pressed(letter: Char, help: Str = "") -> Bool {
   ui.is_pressed(:char(letter), help: help) or ui.is_pressed(:char(letter.upper_ascii()))
 }
 
-fn take_quit_key(edit app: App) {
-  if is_letter_pressed('q') { quit_or_ask(edit app) }
+fn take_quit_key(edit app: App, help: Str = "") {
+  if not is_letter_pressed('q', help) { return }
+  if app.must_ask_to_quit() { app.ask_to_quit() } else { ui.quit() }
 }
 
-fn quit_or_ask(edit app: App) {
-  if not app.is_at_risk() { return ui.quit() }
-  app.is_confirming_quit = true
-  app.has_saved_since_asking = false
-}
-
-fn confirm_quit(edit app: App) {
+fn show_quit_question(edit app: App) {
   ui.dialog("quit", "Leave the island?", () => {
-    // A save that failed is tried again at each key, so one may work while this is open.
     subject = if app.journey.is_under_way() { "This journey" } else { "Your latest play" }
     ui.text(if app.is_at_risk() { "{subject} won't be saved." } else { "{subject} is now saved." })
-    if is_letter_pressed('q', help: "quit") {
-      if app.has_saved_since_asking { quit_or_ask(edit app) } else { ui.quit() }
-    }
-
-    if ui.is_pressed(:escape, help: "stay") { app.is_confirming_quit = false }
+    take_quit_key(edit app, help: "quit")
+    if ui.is_pressed(:escape, help: "stay") { app.stay() }
     ui.key_help()
   })
 }
@@ -90,7 +81,7 @@ fn keys_with_camp(name: Str, meaning: Str) -> List<Run> {
 fn show_help(edit app: App) {
   story.help().show(
     "help",
-    keys_with_camp("Space", if app.is_at_camp { "back" } else { "play" }),
+    keys_with_camp("Space", if app.screen == :journey { "play" } else { "back" }),
     app.warning(),
   )
   if ui.is_pressed(:char(' ')) or ui.is_pressed(:enter) or ui.is_pressed(:escape) {
@@ -104,7 +95,7 @@ fn show_camp(edit app: App) {
     + ink.key("1-9", "practice")
     + ink.key("?", "help")
   app.camp().page().show("camp", keys, app.warning())
-  if ui.is_pressed(:char(' ')) { app.is_at_camp = false }
+  if ui.is_pressed(:char(' ')) { app.screen = :journey }
   for pattern in Pattern.all {
     if is_letter_pressed(pattern.key) { app.practice.toggle_pick(pattern) }
   }
@@ -115,20 +106,20 @@ fn show_camp(edit app: App) {
 
   if is_letter_pressed('j') {
     if app.journey.is_under_way() {
-      app.is_confirming_new_journey = true
+      app.screen = :new_journey_question
     } else {
       app.start_journey()
     }
   }
 
-  if app.is_confirming_new_journey { confirm_new_journey(edit app) }
+  if app.screen == :new_journey_question { show_new_journey_question(edit app) }
 }
 
-fn confirm_new_journey(edit app: App) {
+fn show_new_journey_question(edit app: App) {
   ui.dialog("new journey", "Start a new journey?", () => {
     ui.text("The one that's under way will be lost.")
     if is_letter_pressed('j', help: "start anew") { app.start_journey() }
-    if ui.is_pressed(:escape, help: "keep it") { app.is_confirming_new_journey = false }
+    if ui.is_pressed(:escape, help: "keep it") { app.screen = :camp }
     take_quit_key(edit app)
     ui.key_help()
   })

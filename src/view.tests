@@ -192,7 +192,7 @@ test "Enter or Esc closes the help and asks nothing, and its keys say where Spac
 // Island 1, in a game that can't be saved.
 fn unsaved() -> App {
   var app = App.new(1)
-  app.save_problem = "the disk is full"
+  app.note_save("the disk is full")
   app
 }
 
@@ -288,9 +288,9 @@ fn on_each_screen() -> App {
     ("g1\r ".repeat(3), "Your last lantern goes out"),
   )
   var app = offering(App.new(1), 2)  // A random island would differ from one j to the next.
-  app.save_problem = unsaved().save_problem
+  app.note_save(unsaved().save_problem)
   expect press(edit app, keys).contains(landmark)
-  if landmark != "Leave the island?" and each(false, true) { app.save_problem = none }
+  if landmark != "Leave the island?" and each(false, true) { app.note_save(none) }
   app
 }
 

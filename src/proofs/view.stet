@@ -11,7 +11,7 @@ spec fn are_twins(one: App, other: App) -> Bool {
     and one.journey.crossings == other.journey.crossings
     and one.journey.play.was_nudged == other.journey.play.was_nudged
     and one.is_reading_help == other.is_reading_help
-    and one.is_confirming_quit == other.is_confirming_quit
+    and one.quit_question == other.quit_question
     and one.save_problem == other.save_problem
     and identical(one.journey.play.desk, other.journey.play.desk)
 }
