@@ -1,4 +1,4 @@
-// Loads the game from its save, and saves it whenever it changes.
+// Loads the game from its save, and writes it back. `run_game` in main.stet says when.
 import io
 import system
 import ./app { App }
@@ -46,32 +46,59 @@ pub fn load(take location: Location?, seed: Int?) -> (Keeper, App) {
 }
 
 // Makes the first save. Of two games that start with no file, this lets only one go on.
-pub fn begin(edit app: App) {
-  if keep(edit app, makes_sure: false) is some(e) and e.reason is :busy | :exists | :changed {
-    fail Refusal.in_use(e.path)
+pub fn save_at_start(edit app: App) {
+  contents = app.saved().encode()
+  with_keeper((edit keeper) => if keeper.last_tried != contents {
+    problem = keeper.save(contents)
+    if problem is some(:disk(e)) and e.reason is :busy | :exists | :changed {
+      fail Refusal.in_use(e.path)
+    }
+
+    app.note_save(problem?.reason())
+  })
+}
+
+// Tries again if the last save failed, or the file has gone or changed since. It comes before the
+// view gets the key, so `q` goes by what the file holds now.
+pub fn save_before_key(edit app: App) {
+  contents = app.saved().encode()
+  with_keeper((edit keeper) => {
+    is_intact = app.save_problem is none and keeper.is_file_intact()
+    if not is_intact or keeper.last_tried != contents {
+      app.note_save(keeper.save(contents)?.reason())
+    }
+  })
+}
+
+// Saves if the game has changed since the last try.
+pub fn save_changes(edit app: App) {
+  contents = app.saved().encode()
+  with_keeper((edit keeper) => if keeper.last_tried != contents {
+    app.note_save(keeper.save(contents)?.reason())
+  })
+}
+
+fn with_keeper<E>(work: fn(edit Keeper) fails E) {
+  var keeper = Saves.lend()
+  work(edit keeper)
+  Saves.put_back(keeper)
+}
+
+// Why a save failed.
+type Problem = no_home | disk(io.Error)
+
+fn Problem.reason(self) -> Text {
+  match self {
+    :no_home => "there's no home folder"
+    :disk(e) => "{e.reason}"
   }
 }
 
-// Saves the game if it has changed since the last try. If this `makes_sure`, it also saves if that
-// try failed, or the file has gone or changed since. It tells the app how that went, and returns
-// the disk's error if there was one.
-pub fn keep(edit app: App, makes_sure: Bool) -> io.Error? {
-  var keeper = Saves.lend()
-  var failure: io.Error? = none
-  contents = app.saved().encode()
-  is_unsaved = makes_sure and (app.save_problem is not none or not keeper.is_file_intact())
-  if keeper.last_tried != contents or is_unsaved {
-    keeper.last_tried = contents
-    if keeper.location is some(location) {
-      write(edit keeper.file, location, contents) catch e { failure = e }
-      app.note_save(failure.map(e => "{e.reason}"))
-    } else {
-      app.note_save("there's no home folder")
-    }
-  }
-
-  Saves.put_back(keeper)
-  failure
+fn Keeper.save(edit self, contents: [u8]) -> Problem? {
+  @last_tried = contents
+  location = @location else return Problem.no_home
+  write(edit @file, location, contents) catch e { return Problem.disk(e) }
+  none
 }
 
 fn Keeper.is_file_intact(edit self) -> Bool {

@@ -33,29 +33,28 @@ fn save_location(given: cli.File?) -> Location? {
   Location { file: "{folder}/save", folder }
 }
 
-// The library paints a frame only after this has returned, so a move is saved before it's seen.
-fn show_and_save(edit app: App) {
-  // This comes before the view gets the key, so `q` goes by what the file holds now.
-  ui.intercept_keys(_ => {
-    _ = keeper.keep(edit app, makes_sure: true)
-    false
-  })
+// Runs the view until it ends. The game saves at these three moments, and at no others.
+fn run_game(edit app: App) -> ui.Ending {
+  keeper.save_at_start(edit app)
+  options = ui.Options { uses_mouse: false, uses_alt: false }
+  ui.run(edit app, options, (edit draft, edit provider) => with ui.View = edit provider {
+    ui.intercept_keys(_ => {
+      keeper.save_before_key(edit draft)
+      false
+    })
 
-  // The key may be handled in a later pass, so every pass saves.
-  view.show(edit app)
-  _ = keeper.keep(edit app, makes_sure: false)
+    view.show(edit draft)
+
+    // A key may be handled in any pass, and a frame is painted only after the last. So a move is
+    // saved before it's seen.
+    keeper.save_changes(edit draft)
+  })
 }
 
-// Takes over the terminal, runs the view until it ends, and then puts the terminal back.
+// Takes over the terminal, runs the game, and then puts the terminal back.
 fn run_on_screen(edit app: App) -> ui.Ending {
-  (ending, received) = terminal.full_screen(time_to_stop, screen => with ScreenIo = screen.io() {
-    keeper.begin(edit app)
-    ui.run(
-      edit app,
-      ui.Options { uses_mouse: false, uses_alt: false },
-      (edit draft, edit provider) => with ui.View = edit provider { show_and_save(edit draft) },
-    )
-  })
+  (ending, received) =
+    terminal.full_screen(time_to_stop, screen => with ScreenIo = screen.io() { run_game(edit app) })
 
   // If a signal stopped the program, it exits by that signal once main has returned.
   if received is some(signal) { Signals.exit_with_signal(signal) }
