@@ -10,7 +10,7 @@ limits src/main.stet
   only src/play may use src/case.Case.ask, src/case.Case.walk
   only src/journey, src/practice may use src/play.Play.act
   only src/journey may use src/play.Play.resumed, src/play.Play.explain
-  only src/journey may use src/climb.Stage.generate
+  only src/journey, src/practice may use src/climb.Stage.generate
   only src/climb, src/practice may use src/climb.Stage.generate_posting
   only src/app may use src/journey.Journey.new, src/journey.Journey.resumed, src/journey.Journey.act
   only src/view may use src/app.App.act, src/practice.Practice.act

@@ -24,13 +24,13 @@ pub fn Stage.next(self) -> Stage? { Stage.all.get(Int(self) + 1).map(stage => st
 
 pub fn Stage.allowance(self) -> Size { @par + @spare }
 
-// The fork has this stage's guides and paths. It posts `pick` and the debut, and nothing else that
-// a journey hasn't met by then.
-pub spec fn Stage.can_post(self, fork: Fork, pick: Pattern) -> Bool {
+// The fork has this stage's guides and paths. It posts the debut and the `pick`, if there is one,
+// and nothing else that a journey hasn't met by then.
+pub spec fn Stage.matches_and_posts(self, fork: Fork, pick: Pattern?) -> Bool {
   fork.guide_count == @guides
     and fork.route_count == @routes
-    and fork.posted.has(pick)
     and fork.posted.has(@debut)
+    and (pick is none or (pick is some(picked) and fork.posted.has(picked)))
     and every pattern in fork.posted { pattern == pick or Int(pattern) <= Int(@debut) }
 }
 
@@ -52,7 +52,7 @@ fn selections(patterns: [Pattern], count: Size) -> List<List<Pattern>> {
 // The forks that have this stage's shape, and post `pick` as well as its debut. Some are too easy
 // for it, and some too hard.
 fn Stage.candidates(self, pick: Pattern) -> List<Fork> {
-  claim every fork in result { @can_post(fork, pick) }
+  claim every fork in result { @matches_and_posts(fork, pick) }
 
   required: List<Pattern> = if pick == @debut { [pick] } else { [pick, @debut] }
   earlier = Pattern.all.filter(it => Int(it) < Int(@debut) and it != pick)
@@ -77,9 +77,10 @@ fn plan_taking(questions: Size, fork: Fork) -> Plan? {
   if plan.length() == questions { plan } else { none }
 }
 
-// A journey's case, which is always at par.
+// A case with nothing picked, as on a journey. It's always at par.
 pub fn Stage.generate(self, edit rng: Rng) -> Case {
   claim result.visit.heard.is_empty() and result.visit.allowance == @par + @spare
+  claim @matches_and_posts(result.visit.fork, none)
 
   @generate_posting(@debut, edit rng) else panic("each stage has a fork at its par")
 }
@@ -92,7 +93,7 @@ pub fn Stage.generate_posting(self, pick: Pattern, edit rng: Rng) -> Case? {
   claim if result is some(case) {
     case.visit.heard.is_empty()
       and case.visit.allowance == @par + @spare
-      and @can_post(case.visit.fork, pick)
+      and @matches_and_posts(case.visit.fork, pick)
   }
 
   var forks = @candidates(pick)

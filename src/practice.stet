@@ -53,7 +53,7 @@ pub fn Practice.deal(edit self, stage: Stage) {
     play.names.stage == stage
       and not play.is_tried()
       and play.case.visit.allowance == stage.par + stage.spare
-      and stage.can_post(play.case.visit.fork, @pick else stage.debut)
+      and stage.matches_and_posts(play.case.visit.fork, @pick)
   }
 
   // Only a pick can be refused.
@@ -68,16 +68,20 @@ pub fn Practice.deal(edit self, stage: Stage) {
 
   var rng = @rng
   names = Names { stage, party: Party.gather(edit rng) }
-  case = stage.generate_posting(@pick else stage.debut, edit rng) else {
-    if @pick is none { panic("each stage has a fork at its par") }
-    @play = none
-    @refused = stage
-    return
+  case = if @pick is some(pick) {
+    stage.generate_posting(pick, edit rng) else return @refuse(stage)
+  } else {
+    stage.generate(edit rng)
   }
 
   @rng = rng
   @play = Play.new(names, case)
   @refused = none
+}
+
+fn Practice.refuse(edit self, stage: Stage) {
+  @play = none
+  @refused = stage
 }
 
 pub fn Practice.leave(edit self) {
