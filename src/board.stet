@@ -1,6 +1,7 @@
 // Draws a fork: the guides, the signpost, the posted patterns, the transcript, the notebook and the
 // question that's being put together.
 import extra/tui { Frame, Run, Style }
+import ./desk { Desk }
 import ./draft { Choice, Draft }
 import ./fork { Visit }
 import ./guides { Guide, other_times }
@@ -9,6 +10,7 @@ import ./island
 import ./notebook { Cell, Mark, Notebook }
 import ./places
 import ./play { Sight }
+import ./stakes { Stakes }
 import ./words { Names }
 
 pub const min_columns = 80
@@ -72,7 +74,9 @@ pub fn draw(edit frame: Frame, sight: Sight) {
   draw_posted(edit frame, layout, visit)
   draw_transcript(edit frame, layout, visit, names)
   draw_notebook(edit frame, layout, visit, sight.desk.notebook)
-  draw_prompt(edit frame, layout, sight)
+  draw_divider(edit frame, layout, sight.warning)
+  draw_prompt(edit frame, layout, visit, names, sight.desk)
+  draw_key_help(edit frame, layout, sight.stakes)
 }
 
 fn draw_heading(edit frame: Frame, layout: Layout, row: Int, title: [Run]) {
@@ -241,22 +245,17 @@ fn option(names: Names, choice: Choice) -> List<Run> {
   ink.key("{choice.key()}", meaning)
 }
 
-fn draw_prompt(edit frame: Frame, layout: Layout, sight: Sight) {
-  visit = sight.visit
-  names = sight.names
-  draft = sight.desk.draft
+// The line above the prompt, which is where a warning goes.
+fn draw_divider(edit frame: Frame, layout: Layout, warning: Text?) {
   draw_heading(edit frame, layout, layout.prompt, [])
   frame.put(layout.margin, layout.prompt, "┴", faint)
-  if sight.warning is some(warning) {
-    frame.put(layout.left, layout.prompt, " {warning} ", ink.bad)
-  }
+  if warning is some(text) { frame.put(layout.left, layout.prompt, " {text} ", ink.bad) }
+}
 
-  frame.put(
-    layout.left + 1,
-    layout.prompt + 1,
-    sight.desk.notice else prompt(visit, names, draft),
-    strong,
-  )
+fn draw_prompt(edit frame: Frame, layout: Layout, visit: Visit, names: Names, desk: Desk) {
+  draft = desk.draft
+  message = desk.notice else prompt(visit, names, draft)
+  frame.put(layout.left + 1, layout.prompt + 1, message, strong)
 
   // Paths have a row of their own, since they and the patterns don't always fit on one.
   var routes = List<Run>(), others = List<Run>()
@@ -270,10 +269,14 @@ fn draw_prompt(edit frame: Frame, layout: Layout, sight: Sight) {
   if draft != :empty { others += ink.key("Backspace", "undo") }
   frame.put_row(layout.left + 3, layout.prompt + 2, routes)
   frame.put_row(layout.left + 3, layout.prompt + if routes.is_empty() { 2 } else { 3 }, others)
+}
 
-  // The last row is full, so this key is just above the end of it.
-  frame.put(layout.left + 71, layout.prompt + 3, "Tab camp", faint)
-  price = if sight.stakes is :practice { "unproved" } else { "no star" }
+fn draw_key_help(edit frame: Frame, layout: Layout, stakes: Stakes) {
+  price = if stakes is :practice { "unproved" } else { "no star" }
   keys = "Notebook: arrows, Space marks, x crosses   n nudge ({price})   ? help   q quit"
   frame.put(layout.left + 1, layout.prompt + 4, keys, faint)
+
+  // That row fills the narrowest screen, so one more key goes just above the end of it.
+  camp_key = "Tab camp"
+  frame.put(layout.left + min_columns - 1 - camp_key.size, layout.prompt + 3, camp_key, faint)
 }
