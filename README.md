@@ -10,6 +10,10 @@ always enough.
 
 It needs a UTF-8 terminal of at least 80 columns by 24 rows.
 
+Every build warns that "the program uses a path that check can't trace". Expect that warning, which
+is harmless. The game makes any missing folders on the way to `--save FILE`. Its limits in
+package.stet allow that, but the compiler can't tell unless they let it edit the whole folder.
+
 ## Playing
 | Keys | |
 |-|-|

@@ -110,8 +110,7 @@ fn Keeper.is_file_intact(edit self) -> Bool {
 fn write(edit file: SaveFile, location: Location, contents: [u8]) {
   // A signal cancels the game, but a move that's been made still has to be saved.
   as_cleanup(() => {
-    // Check warns that the limits don't list this folder. They do let the folders on the way to a
-    // listed file be made, which test/run.stet tries in the built program.
+    // This causes the warning that README.md says to expect. test/run.stet shows that it works.
     if not io.exists(location.file) { io.make_folders(location.folder) }
     file.write(location.file, contents)
   })
