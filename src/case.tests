@@ -1,7 +1,6 @@
+import ./fork { classic, roundabout }
 import ./model
 
-const classic = Fork { guide_count: 2, route_count: 2, posted: [:honest, :liar] }
-const roundabout = Question { to: :b, topic: :would_call_safe(:a, 0) }
 const sound = Plan.ask(roundabout, :go(1), :go(0))
 const secret = World { safe: 1, cast: [:liar, :honest, :honest, :honest] }
 
@@ -34,6 +33,8 @@ test "following a sure plan leaves one path open" {
   var case = classic_case(1)
   expect case.follow(sound) == 1 and classic.open_routes(case.visit.heard) == [1]
 }
+
+pub fn secret_of(case: Case) -> World { case.secret }
 
 // The same case with another secret, which has to fit what has been heard.
 pub fn with_secret(case: Case, other: World) -> Case {

@@ -1,3 +1,4 @@
+import ./case { secret_of }
 import ./guides { World }
 import ./model
 
@@ -130,11 +131,8 @@ test "a seed repeats its case, and seeds vary the patterns and the safe path" {
     case = Stage.ruins.generate(edit rng)
     repeat = Stage.ruins.generate(edit again)
     postings.add(case.visit.fork.posted)
-    expect repeat.visit == case.visit
-    for route in case.visit.fork.routes() {
-      expect repeat.walk(route) == case.walk(route)
-      if case.walk(route) is :safe(_) { safe_routes.add(route) }
-    }
+    safe_routes.add(secret_of(case).safe)
+    expect repeat == case
   }
 
   expect postings.size >= 4 and safe_routes.size == 4
@@ -145,10 +143,7 @@ test "every secret of a fork is drawn about as often as any other" {
   set_time_limit(120s)
   var rng = random.new(1), counts = Map<World, Int>()
   for _ in 0..1200 {
-    case = Stage.mangroves.generate(edit rng)
-    for safe in case.visit.fork.routes() {
-      if case.walk(safe) is :safe(cast) { counts.increment(World { safe, cast }) }
-    }
+    counts.increment(secret_of(Stage.mangroves.generate(edit rng)))
   }
 
   forks = Stage.mangroves.candidates(:wary)

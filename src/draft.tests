@@ -1,4 +1,4 @@
-import ./fork { Fork }
+import ./fork { Fork, classic }
 
 // The drafts that can be typed from `draft`, checking on the way that each key can be undone.
 fn reachable(draft: Draft, visit: Visit) -> List<Draft> {
@@ -24,7 +24,6 @@ test "the keys make exactly the questions that the solver may use, and every pat
 }
 
 test "with no questions left, the only thing to do is leave" {
-  fork = Fork { guide_count: 2, route_count: 2, posted: [:honest, :liar] }
-  expect reachable(:empty, Visit { fork, allowance: 0, heard: [] })
+  expect reachable(:empty, Visit { fork: classic, allowance: 0, heard: [] })
     == [:empty, :leaving, :facing(0), :facing(1)]
 }

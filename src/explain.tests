@@ -1,10 +1,6 @@
 import random
-import ./fork { Count, Fork }
+import ./fork { Count, Fork, classic, plain, roundabout }
 import ./model
-
-const classic = Fork { guide_count: 2, route_count: 2, posted: [:honest, :liar] }
-const roundabout = Question { to: :b, topic: :would_call_safe(:a, 0) }
-const plain = Question { to: :a, topic: :is_safe(0) }
 
 fn all_yes(allowance: Size, questions: [Question]) -> Visit {
   heard = questions.map(question => Exchange { question, said: true })

@@ -1,6 +1,10 @@
 import ./model
 
-const classic = Fork { guide_count: 2, route_count: 2, posted: [:honest, :liar] }
+// The old riddle, with the question that settles it and one that doesn't.
+pub const classic = Fork { guide_count: 2, route_count: 2, posted: [:honest, :liar] }
+pub const roundabout = Question { to: :b, topic: :would_call_safe(:a, 0) }
+pub const plain = Question { to: :a, topic: :is_safe(0) }
+
 const spare = Fork { guide_count: 3, route_count: 3, posted: [:liar, :seesaw, :rival, :fox] }
 
 fn yes(to: Guide, topic: Topic) -> Exchange {

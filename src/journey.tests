@@ -1,7 +1,7 @@
 import ./case
 import ./guides { Question, World }
 import ./play
-import ./player { keys_for }
+import ./player { keys_for, keys_to_guess }
 import ./solver
 import ./view
 
@@ -43,11 +43,7 @@ fn Journey.ask(edit self, question: Question) { @type_keys(keys_for(question)) }
 
 fn Journey.walk(edit self, route: Route) { @type_keys("g{route + 1}\r") }
 
-fn Journey.route_that_is(self, is_safe: Bool) -> Route {
-  routes =
-    @play.case.visit.fork.routes().filter(route => (@play.case.walk(route) is :safe(_)) == is_safe)
-  routes[0]
-}
+fn Journey.guess(edit self, is_right: Bool) { @type_keys(keys_to_guess(@play.case, is_right)) }
 
 fn Journey.reason_it_out(edit self) {
   loop {
@@ -73,7 +69,7 @@ test "careful questioning crosses the island with every star and lantern" {
 
 test "a lucky guess passes the fork, but earns no star" {
   var journey = Journey.new(1)
-  journey.walk(journey.route_that_is(true))
+  journey.guess(true)
   journey.move_on()
   expect journey.stage() == :dunes and journey.crossings == [:lucky] and journey.stars() == 0
 }
@@ -84,7 +80,7 @@ test "each wrong turn costs a lantern and brings a fresh case, and the third end
     expect journey.phase == :questioning and journey.stage() == :landing
     expect journey.lanterns == lanterns and journey.play.case.visit.heard.is_empty()
     journey.ask(Question { to: :a, topic: :is_safe(0) })
-    journey.walk(journey.route_that_is(false))
+    journey.guess(false)
     journey.move_on()
   }
 
@@ -92,7 +88,7 @@ test "each wrong turn costs a lantern and brings a fresh case, and the third end
 }
 
 fn Journey.leave(edit self, is_safe: Bool) {
-  @walk(@route_that_is(is_safe))
+  @guess(is_safe)
   @move_on()
 }
 

@@ -2,7 +2,7 @@
 import extra/term_ui as ui
 import extra/tui { Frame }
 import ./app { App }
-import ./case { Case }
+import ./case { Case, secret_of }
 import ./guides { Question }
 import ./solver
 import ./view
@@ -27,7 +27,7 @@ pub const escape = "\x1b[27u"
 
 // The keys that walk a path that's safe, or one that isn't.
 pub fn keys_to_guess(case: Case, is_right: Bool) -> Text {
-  routes = case.visit.fork.routes().filter(route => (case.walk(route) is :safe(_)) == is_right)
+  routes = case.visit.fork.routes().filter(route => (route == secret_of(case).safe) == is_right)
   "g{routes[0] + 1}\r"
 }
 

@@ -1,4 +1,4 @@
-import ./case { Case }
+import ./case { Case, secret_of }
 import ./journey { Journey }
 import ./player { keys_to_guess, keys_to_prove }
 import ./view
@@ -72,13 +72,9 @@ test "a seed repeats its practice cases, and they match its journey's no more th
 fn Practice.summary(self) -> Text {
   play = @play else panic("no case is dealt")
   fork = play.case.visit.fork
-  for route in fork.routes() {
-    :safe(cast) = play.case.walk(route) else continue
-    guides = fork.guides().map(guide => "{play.names.guide(guide)}={cast[Int(guide)].key}")
-    return "{fork.posted.map(it => "{it.key}").join("")} {route + 1} {guides.join(" ")}"
-  }
-
-  panic("one path is safe")
+  secret = secret_of(play.case)
+  guides = fork.guides().map(guide => "{play.names.guide(guide)}={secret.cast[Int(guide)].key}")
+  "{fork.posted.map(it => "{it.key}").join("")} {secret.safe + 1} {guides.join(" ")}"
 }
 
 // What seed 1 dealt at each fork in turn, in the last release that had no picks.

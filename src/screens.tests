@@ -3,23 +3,16 @@ import random
 import extra/tui { Frame }
 import ./app { App }
 import ./board
+import ./case { secret_of }
 import ./climb { Stage }
 import ./fork { Visit }
-import ./guides { Exchange, Pattern, World }
+import ./guides { Exchange, Pattern }
 import ./model
 import ./places
 import ./play { Sight }
-import ./player { keys_for, press }
+import ./player { keys_for, keys_to_guess, press }
 
 const scroll_bar = "┃"
-
-fn secret_of(game: App) -> World {
-  for safe in game.journey.play.case.visit.fork.routes() {
-    if game.journey.play.case.walk(safe) is :safe(cast) { return World { safe, cast } }
-  }
-
-  panic("one path is safe")
-}
 
 fn squeezed(text: Str) -> Text { text.words().map(word => "{word}").join(" ") }
 
@@ -79,7 +72,7 @@ test "at every fork, the screen has what's posted, each answer and the questions
   stage = each(Stage.all)
   size = each((80, 24), (120, 38))
   var game = app.starting_at(stage, size.0), rng = random.new(size.0)
-  secret = secret_of(game)
+  secret = secret_of(game.journey.play.case)
   questions = rng.sample(game.journey.play.case.visit.fork.questions(), stage.allowance())
   for count in 0..=questions.size {
     // None of these keys may use up a question, or disturb the guides.
@@ -89,7 +82,8 @@ test "at every fork, the screen has what's posted, each answer and the questions
     _ = press(edit game, keys_for(questions[count % questions.size]))
   }
 
-  expect game.journey.play.case.visit.heard.size == stage.allowance() and secret_of(game) == secret
+  expect game.journey.play.case.visit.heard.size == stage.allowance()
+    and secret_of(game.journey.play.case) == secret
 }
 
 test "at 80 by 24, whatever is posted can be read whole, with each pattern's marks beside it" {
@@ -126,7 +120,7 @@ test "a wrong turn's whole explanation is shown, by scrolling if the screen is s
     _ = press(edit game, keys_for(question))
   }
 
-  tall = press(edit game, "g{if secret_of(game).safe == 0 { 2 } else { 1 }}\r", (80, 200)).text()
+  tall = press(edit game, keys_to_guess(game.journey.play.case, false), (80, 200)).text()
   explanation = (game.journey.play.explanation else panic("a path was walked")).text()
   expect squeezed(tall).starts_with(squeezed(explanation))
 
@@ -144,9 +138,10 @@ test "the title and the ending count the stars and lanterns that were won and ke
   set_time_limit(120s)
   var game = app.starting_at(:ridge, 1)
   expect press(edit game, "").text().contains("Stars 7   Lanterns ●●●")
-  wrong = if secret_of(game).safe == 0 { 2 } else { 1 }
-  expect press(edit game, "g{wrong}\r ").text().contains("Stars 7   Lanterns ●●○")
-  expect press(edit game, "g{secret_of(game).safe + 1}\r").text().contains("That was luck")
+  wrong_turn = keys_to_guess(game.journey.play.case, false)
+  expect press(edit game, "{wrong_turn} ").text().contains("Stars 7   Lanterns ●●○")
+  right_turn = keys_to_guess(game.journey.play.case, true)
+  expect press(edit game, right_turn).text().contains("That was luck")
   expect press(edit game, " ").text().contains("Stars 7   Lanterns ●●○")
   while game.journey.phase == :questioning { _ = press(edit game, "n\r") }
   expect press(edit game, "").text().contains("You had a nudge")

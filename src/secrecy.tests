@@ -1,8 +1,9 @@
 // Nothing but the answers tells one secret from another.
 import random { Rng }
 import ./app { App }
+import ./case { secret_of }
 import ./climb { Stage }
-import ./player { keys_for, press }
+import ./player { keys_for, keys_to_guess, press }
 
 // The narrowest screen, and one that's wide and tall enough for all that can be drawn.
 const sizes = [(80, 24), (120, 38)]
@@ -36,11 +37,7 @@ fn expect_alike(take game: App, take twin: App, keys: Str) {
 fn expect_wrong_turns_alike(game: App, twin: App) -> Int {
   var count = 0
   for route in game.journey.play.case.visit.fork.routes() {
-    if game.journey.play.case.walk(route) != :wrong
-        or twin.journey.play.case.walk(route) != :wrong {
-      continue
-    }
-
+    if [game, twin].any(it => secret_of(it.journey.play.case).safe == route) { continue }
     var one = copy game, other = copy twin
     keys = "g{route + 1}\r"
     expect press(edit one, keys, (100, 120)).runs() == press(edit other, keys, (100, 120)).runs()
@@ -75,10 +72,9 @@ test "who has come to a fork is no clue to its secret, on arriving or after a wr
   for seed in 0..600 {
     var game = App.new(seed)
     for attempt in 0..2 {
-      journey = game.journey
-      outcomes = [journey.play.case.walk(0), journey.play.case.walk(1)]
-      seen.add("{attempt} {journey.play.names.guide(:a)} {journey.play.names.guide(:b)} {outcomes}")
-      _ = press(edit game, if outcomes[0] == :wrong { "g1\r " } else { "g2\r " })
+      play = game.journey.play
+      seen.add("{attempt} {play.names.guide(:a)} {play.names.guide(:b)} {secret_of(play.case)}")
+      _ = press(edit game, "{keys_to_guess(play.case, false)} ")
     }
   }
 

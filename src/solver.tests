@@ -1,10 +1,6 @@
-import ./fork { Count }
+import ./fork { Count, classic, plain, roundabout }
 import ./guides { Pattern }
 import ./model
-
-const classic = Fork { guide_count: 2, route_count: 2, posted: [:honest, :liar] }
-const roundabout = Question { to: :b, topic: :would_call_safe(:a, 0) }
-const plain = Question { to: :a, topic: :is_safe(0) }
 
 test "the classic fork takes one roundabout question" {
   expect best_plan(classic, [], 3) == :ask(roundabout, :go(1), :go(0))
