@@ -2,9 +2,7 @@ import ./app { App }
 import ./case { Case }
 import ./guides { Pattern }
 import ./journey
-import ./player { escape, keys_to_guess, keys_to_prove }
-
-fn press(edit game: App, keys: Str) -> Text { player.press(edit game, keys).text() }
+import ./player { down, escape, keys_to_guess, keys_to_prove, press, response }
 
 test "Tab leads to the camp from every screen, which says so, and Space leads back to it as it was" {
   (keys, summary) = each(
@@ -27,10 +25,10 @@ test "Tab leads to the camp from every screen, which says so, and Space leads ba
 
 test "a window that's too small takes no Tab or j" {
   var game = App.new(1)
-  _ = player.press(edit game, "\t", (79, 24))
+  _ = press(edit game, "\t", (79, 24))
   expect game.screen == :journey
   _ = press(edit game, "a1\r\tj")
-  _ = player.press(edit game, "j", (79, 24))
+  _ = press(edit game, "j", (79, 24))
   expect game.journey.is_under_way()
 }
 
@@ -145,7 +143,7 @@ test "practice leaves the journey alone, and looks the same whatever the journey
 ) {
   set_time_limit(120s)
   var game = App.new(1)
-  fork = press(edit game, "a1\rx\x1b[Bab")
+  fork = press(edit game, "a1\rx{down}ab")
   before = game.journey
   visit = before.play.case.visit
   other = visit.fork.worlds_fitting(visit.heard).first_where(world => world.safe == 0)
@@ -157,7 +155,7 @@ test "practice leaves the journey alone, and looks the same whatever the journey
     " ", "??", "b",
   ]
   for key in ["\t1"] + presses.first_items(30).map(index => keys[index % keys.size]) {
-    expect player.press(edit game, key).runs() == player.press(edit twin, key).runs()
+    expect response(edit game, key) == response(edit twin, key)
   }
 
   expect press(edit game, "\t ") == fork and journey.is_same(game.journey, before)
@@ -189,7 +187,7 @@ test "a letter picks nothing in a dialog, on another screen or in a window that'
   game.note_save("the disk is full")
   _ = press(edit game, "a1\r\tt{keys}")
   for letter in "hlswrytfmpTF".chars {
-    _ = player.press(edit game, "{letter}", size)
+    _ = press(edit game, "{letter}", size)
     expect game.practice.pick == :touchy
   }
 }
@@ -202,7 +200,7 @@ test "the camp fits at 80 by 24 with the offer, the warning, the patterns and a 
   page = game.camp().page().text().lines().map(line => "{line.trim()}")
   expect rows[..page.size] == page and rows[22].starts_with("The game isn't being saved")
   expect screen.contains("j will start island") and screen.contains("p Parrot")
-  expect press(edit game, "\x1b[B") == screen
+  expect press(edit game, down) == screen
 }
 
 test "the camp says why 5 deals nothing with the Parrot, until the player does something else" {

@@ -2,7 +2,7 @@ import codec
 import ./app { App }
 import ./climb { Stage }
 import ./journey
-import ./player { escape, keys_to_guess, press }
+import ./player { escape, keys_to_guess, press, response, right, up }
 
 fn restarted(game: App) -> App {
   App.resumed(decode(game.saved().encode()) else panic("a save can be read"))
@@ -13,18 +13,16 @@ test "a game that's restarted after every move plays just as one that never stop
   presses: List<u8>,
 ) {
   set_time_limit(120s)
-  moves = [
-    "a1\r", "ab2\r", "b1\r", "n", "n\r", "g1\r", "g2\r", " ", "x", "\x1b[A", "\x1b[C", "\t1n\t ",
-  ]
+  moves = ["a1\r", "ab2\r", "b1\r", "n", "n\r", "g1\r", "g2\r", " ", "x", up, right, "\t1n\t "]
   var steady = app.offering(App.new(seed), 1), stopped = copy steady
   for index in presses.first_items(30) {
     // Enter would start a random island.
     if steady.journey.phase is :crossed | :stranded { break }
     keys = "{moves[index % moves.size]}{escape}"
-    screen = press(edit steady, keys)
+    screen = response(edit steady, keys)
     _ = press(edit stopped, keys)
     stopped = restarted(stopped)
-    expect press(edit stopped, " ").runs() == screen.runs()
+    expect response(edit stopped, " ") == screen
     expect journey.is_same(stopped.journey, steady.journey)
     expect stopped.practice.tallies == steady.practice.tallies and stopped.best == steady.best
   }
@@ -33,12 +31,12 @@ test "a game that's restarted after every move plays just as one that never stop
 test "at every fork, the case, either explanation and what follows it come back as they were" {
   set_time_limit(120s)
   var game = app.starting_at(each(Stage.all), 1)
-  for keys in ["a1\rx\x1b[A ", keys_to_guess(game.journey.play.case, each(false, true)), " "] {
+  for keys in ["a1\rx{up} ", keys_to_guess(game.journey.play.case, each(false, true)), " "] {
     var stopped = restarted(game)
-    screen = press(edit game, keys, (80, 100)).runs()
-    expect press(edit stopped, " {keys}", (80, 100)).runs() == screen
+    screen = response(edit game, keys, (80, 100))
+    expect response(edit stopped, " {keys}", (80, 100)) == screen
     stopped = restarted(stopped)
-    expect press(edit stopped, " ", (80, 100)).runs() == screen
+    expect response(edit stopped, " ", (80, 100)) == screen
     expect journey.is_same(stopped.journey, game.journey)
   }
 }
@@ -47,8 +45,8 @@ test "practice goes on to new cases after a restart, and the unfinished one is g
   var game = App.new(1)
   _ = press(edit game, "\t4a1\r")
   var stopped = restarted(game)
-  expect press(edit stopped, "").text() == press(edit game, "\t").text()
-  expect press(edit stopped, "4").text() == press(edit game, "4").text()
+  expect press(edit stopped, "") == press(edit game, "\t")
+  expect press(edit stopped, "4") == press(edit game, "4")
   expect stopped.practice.play?.case == game.practice.play?.case
 }
 
@@ -84,7 +82,7 @@ const first_release = """
 test "the first release's save still opens" {
   file = codec.from_hex(first_release.replace("\n", "")) else panic("it's in hex")
   var game = App.resumed(decode(file) else panic("it can't be read"))
-  expect press(edit game, "").text().contains("proved 0 of 1")
-  expect press(edit game, " ").text().contains("[✗]unsafe")
-  expect press(edit game, "b2\rg3\r ").text().contains("Stars 2")
+  expect press(edit game, "").contains("proved 0 of 1")
+  expect press(edit game, " ").contains("[✗]unsafe")
+  expect press(edit game, "b2\rg3\r ").contains("Stars 2")
 }

@@ -10,7 +10,7 @@ import ./guides { Exchange, Pattern }
 import ./model
 import ./places
 import ./play { Sight }
-import ./player { keys_for, keys_to_guess, press }
+import ./player { down, keys_for, keys_to_guess, press }
 
 const scroll_bar = "┃"
 
@@ -76,7 +76,7 @@ test "at every fork, the screen has what's posted, each answer and the questions
   questions = rng.sample(game.journey.play.case.visit.fork.questions(), stage.allowance())
   for count in 0..=questions.size {
     // None of these keys may use up a question, or disturb the guides.
-    screen = press(edit game, "ab1\x7f\x7f\x7fg1\x7f\x7f\r x??", size).text()
+    screen = press(edit game, "ab1\x7f\x7f\x7fg1\x7f\x7f\r x??", size)
     expect_posted(screen, game)
     expect_transcript(screen, game, model.transcript(secret, questions[..count]))
     _ = press(edit game, keys_for(questions[count % questions.size]))
@@ -120,14 +120,14 @@ test "a wrong turn's whole explanation is shown, by scrolling if the screen is s
     _ = press(edit game, keys_for(question))
   }
 
-  tall = press(edit game, keys_to_guess(game.journey.play.case, false), (80, 200)).text()
+  tall = press(edit game, keys_to_guess(game.journey.play.case, false), (80, 200))
   explanation = (game.journey.play.explanation else panic("a path was walked")).text()
   expect squeezed(tall).starts_with(squeezed(explanation))
 
   rows = tall.lines().map(line => squeezed(line))
   var seen = Set<Text>()
   for presses in 0..200 by 10 {
-    screen = press(edit game, "\x1b[B".repeat(presses)).text()
+    screen = press(edit game, down.repeat(presses))
     seen.extend(screen.lines().map(line => squeezed(line.trim_suffix(scroll_bar))))
   }
 
@@ -137,15 +137,15 @@ test "a wrong turn's whole explanation is shown, by scrolling if the screen is s
 test "the title and the ending count the stars and lanterns that were won and kept" {
   set_time_limit(120s)
   var game = app.starting_at(:ridge, 1)
-  expect press(edit game, "").text().contains("Stars 7   Lanterns ●●●")
+  expect press(edit game, "").contains("Stars 7   Lanterns ●●●")
   wrong_turn = keys_to_guess(game.journey.play.case, false)
-  expect press(edit game, "{wrong_turn} ").text().contains("Stars 7   Lanterns ●●○")
+  expect press(edit game, "{wrong_turn} ").contains("Stars 7   Lanterns ●●○")
   right_turn = keys_to_guess(game.journey.play.case, true)
-  expect press(edit game, right_turn).text().contains("That was luck")
-  expect press(edit game, " ").text().contains("Stars 7   Lanterns ●●○")
+  expect press(edit game, right_turn).contains("That was luck")
+  expect press(edit game, " ").contains("Stars 7   Lanterns ●●○")
   while game.journey.phase == :questioning { _ = press(edit game, "n\r") }
-  expect press(edit game, "").text().contains("You had a nudge")
-  ending = squeezed(press(edit game, " ").text())
+  expect press(edit game, "").contains("You had a nudge")
+  ending = squeezed(press(edit game, " "))
   expect ending.starts_with("You've crossed the island") and ending.contains("7 of 9 stars")
   expect ending.contains("The Crater reasoned Cloud Ridge lucky The Harbor Cliffs nudged")
 }

@@ -3,7 +3,7 @@ import random { Rng }
 import ./app { App }
 import ./case { secret_of }
 import ./climb { Stage }
-import ./player { keys_for, keys_to_guess, press }
+import ./player { keys_for, keys_to_guess, press, response }
 
 // The narrowest screen, and one that's wide and tall enough for all that can be drawn.
 const sizes = [(80, 24), (120, 38)]
@@ -27,9 +27,9 @@ fn expect_alike(take game: App, take twin: App, keys: Str) {
   var one = game, other = twin
   for at, key in keys.char_list() {
     size = sizes[at % sizes.size]
-    screens = (press(edit one, "{key}", size), press(edit other, "{key}", size))
+    screens = (response(edit one, "{key}", size), response(edit other, "{key}", size))
     if one.journey.play.case.visit != other.journey.play.case.visit { return }
-    expect screens.0.runs() == screens.1.runs()
+    expect screens.0 == screens.1
   }
 }
 
@@ -40,7 +40,7 @@ fn expect_wrong_turns_alike(game: App, twin: App) -> Int {
     if [game, twin].any(it => secret_of(it.journey.play.case).safe == route) { continue }
     var one = copy game, other = copy twin
     keys = "g{route + 1}\r"
-    expect press(edit one, keys, (100, 120)).runs() == press(edit other, keys, (100, 120)).runs()
+    expect response(edit one, keys, (100, 120)) == response(edit other, keys, (100, 120))
     count += 1
   }
 

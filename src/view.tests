@@ -1,11 +1,5 @@
-// A Session runs the view with no terminal.
 import ./app { offering }
-
-fn press(edit app: App, keys: Str, size: (Int, Int) = (80, 24)) -> Text {
-  var session = ui.Session.new(size)
-  session.send_keys(keys)
-  session.render((edit provider) => with ui.View = edit provider { show(edit app) }).text()
-}
+import ./player { down, escape, left, press, response, right, up }
 
 // What these letters, digits and Enters do at a fork, for tests that need no screen.
 pub fn actions_for(keys: Str) -> List<Action> {
@@ -35,7 +29,7 @@ test "keys that aren't on offer do nothing, and a draft can be undone or dropped
   expect screen_after("c3zl\r\x7f") == screen_after("")
   expect screen_after("aa3\r") == screen_after("a")
   expect screen_after("ab1\x7f") == screen_after("ab")
-  expect screen_after("ab1\x1b[27u") == screen_after("")
+  expect screen_after("ab1{escape}") == screen_after("")
 }
 
 test "Ctrl-H takes back a key, and isn't the letter h" {
@@ -95,11 +89,6 @@ test "a window that's too small says so, and takes no moves" {
   expect press(edit app, "g1\r", (79, 24)).contains("at least 80 by 24")
   expect app.journey.phase == :questioning
 }
-
-const up = "\x1b[A"
-const down = "\x1b[B"
-const right = "\x1b[C"
-const left = "\x1b[D"
 
 // The notebook's marks beside the first line that has `text` in it.
 fn margin(screen: Str, text: Str) -> Text {
@@ -184,7 +173,7 @@ test "the help fits on the smallest screen, and leaves the fork as it was" {
 
 test "Enter or Esc closes the help and asks nothing, and its keys say where Space leads" {
   expect screen_after("a1?").lines()[23].trim().starts_with("Space play")
-  closed = screen_after("a1?" + each("\r", "\x1b[27u"))
+  closed = screen_after("a1?" + each("\r", escape))
   expect closed.contains("“Aria, is the Reef safe?”") and closed.contains("3 questions left")
   expect screen_after("a1\t?").lines()[23].trim().starts_with("Space back")
 }
@@ -202,10 +191,8 @@ fn unsaved_screen_after(keys: Str) -> Text {
 }
 
 fn has_quit_after(keys: Str, size: (Int, Int) = (80, 24), take game: App = unsaved()) -> Bool {
-  var app = game, session = ui.Session.new(size)
-  session.send_keys(keys)
-  _ = session.render((edit provider) => with ui.View = edit provider { show(edit app) })
-  session.has_quit()
+  var app = game
+  response(edit app, keys, size).has_quit
 }
 
 // Keys that lead to each kind of screen, with something to lose.
@@ -234,7 +221,7 @@ test "every screen says that the game isn't being saved, and hides nothing to sa
 test "while saving fails, q asks first if there's a journey to lose" {
   expect has_quit_after("q") and not has_quit_after("a1\rq") and has_quit_after("a1\rqq")
   expect has_quit_after("ab1q") and not has_quit_after("nq")
-  expect unsaved_screen_after("a1\rqg1\r\x1b[27u") == unsaved_screen_after("a1\r")
+  expect unsaved_screen_after("a1\rqg1\r{escape}") == unsaved_screen_after("a1\r")
 }
 
 test "while saving fails, q asks first after a wrong turn at the first fork" {
@@ -247,17 +234,14 @@ test "Q quits a window that's too small" { expect has_quit_after("Q", (60, 20)) 
 test "with Caps Lock on, Q asks first, Esc stays, and Q twice quits" {
   expect unsaved_screen_after("AB1\rQ").contains("Leave the island?")
     and not has_quit_after("AB1\rQ")
-  stayed = unsaved_screen_after("AB1\rQ\x1b[27u")
+  stayed = unsaved_screen_after("AB1\rQ{escape}")
   expect stayed.contains("2 questions left") and not stayed.contains("Leave the island?")
-  expect has_quit_after("AB1\rQ\x1b[27uQQ")
+  expect has_quit_after("AB1\rQ{escape}QQ")
 }
 
-// What the player sees after one key, and whether the game has quit.
-fn outcome(take app: App, key: Char, size: (Int, Int)) -> (List<List<tui.Run>>, Bool) {
-  var game = app, session = ui.Session.new(size)
-  session.send_keys("{key}")
-  frame = session.render((edit provider) => with ui.View = edit provider { show(edit game) })
-  (frame.runs(), session.has_quit())
+fn are_alike(app: App, key: Char, other_key: Char, size: (Int, Int)) -> Bool {
+  var one = copy app, other = copy app
+  response(edit one, "{key}", size) == response(edit other, "{other_key}", size)
 }
 
 // The test that calls this runs once for each kind of screen, with and without the warning.
@@ -297,7 +281,7 @@ fn on_each_screen() -> App {
 test "on every screen, both bytes that terminals send for Backspace do the same" {
   app = on_each_screen()
   size = each((80, 24), (60, 20))
-  expect outcome(app, '\x08', size) == outcome(app, '\x7f', size)
+  expect are_alike(app, '\x08', '\x7f', size)
 }
 
 test "on every screen, a capital does just what its small letter does" {
@@ -305,7 +289,7 @@ test "on every screen, a capital does just what its small letter does" {
   app = on_each_screen()
   size = each((80, 24), (60, 20))
   for letter in "abcdefghijklmnopqrstuvwxyz".bytes {
-    expect outcome(app, Char(letter.upper_ascii()), size) == outcome(app, Char(letter), size)
+    expect are_alike(app, Char(letter.upper_ascii()), Char(letter), size)
   }
 }
 
