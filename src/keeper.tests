@@ -2,97 +2,66 @@
 // for saving.
 import file_details
 import sim
-import extra/tui
 import server/scenarios {
   HostProcess, becomes_true, main_host, read_file_bytes, start_command, write_file,
 }
 import ./journey { Journey }
-import ./main
-import ./player { escape, keys_to_guess, keys_to_prove }
-
-pub fn on_a_machine(scene: fn()) { scenarios.run(main.main, autostart: false, scene) }
-
-pub fn screen(game: HostProcess) -> Text {
-  var pane = tui.Pane.new(80, 24, 0)
-  _ = pane.push(game.terminal_output().bytes)
-  pane.frame(0).text()
+import ./machine {
+  at_home, camp_at_the_second_fork, expect_refused, expect_shown, heard_yes, in_a_shell, kill,
+  on_a_machine, overwrite_save, quit, reach_the_second_fork, restart, save_bytes, saved_journey,
+  screen, set_mode, start, start_afresh, type_until,
 }
-
-// Types the keys, and returns as soon as the screen has all of the texts.
-pub fn press(game: HostProcess, keys: Str, texts: [Str]) {
-  game.type_text(keys)
-  _ = becomes_true(2s, () => texts.all(text => screen(game).contains(text)))
-  for text in texts { expect screen(game).contains(text) }
-}
-
-fn start(arguments: Str, opening: Str) -> HostProcess {
-  game = start_command(arguments, has_terminal: true)
-  press(game, "", [opening])
-  game
-}
-
-pub fn start_afresh() -> HostProcess { start("--seed 1 --save S", "ISLAND OF LYING GUIDES") }
-
-pub fn restart() -> HostProcess { start("--save S", "THE CAMP") }
-
-pub fn quit(game: HostProcess) {
-  game.type_text("q")
-  expect game.wait_for_exit(2s) == 0
-}
-
-fn kill(game: HostProcess) {
-  game.signal(:kill)
-  expect game.wait_for_exit(2s) is not none
-}
-
-fn quit_at_the_second_fork() {
-  game = start_afresh()
-  press(game, " ab1\rg2\r a1\rx", ["[✗]unsafe"])
-  quit(game)
-}
+import ./player { escape, keys_to_guess, keys_to_prove, press }
 
 test "a journey goes on from where it was quit" with scenarios {
   on_a_machine(() => {
-    quit_at_the_second_fork()
+    first = reach_the_second_fork()
+    type_until(first, "a1\rx", ["[✗]unsafe"])
+    quit(first)
     game = restart()
-    press(game, "", ["fork 2 of 9, with 1 star and 3 lanterns"])
-    press(game, " ", ["#1 Ada, is the Crest safe?                        No", "3 questions left"])
-    press(game, "", ["1 Crest       │ [✗]unsafe"])
-    press(game, "b2\r", ["#2 Basil, is the Hollow safe?                     No"])
-    press(game, "g3\r", ["earns a star"])
-    press(game, " ", ["Stars 2"])
+    expect_shown(game, [camp_at_the_second_fork])
+    type_until(game, " ", [
+      "#1 Ada, is the Crest safe?                        No",
+      "3 questions left",
+    ])
+    expect_shown(game, ["1 Crest       │ [✗]unsafe"])
+    type_until(game, "b2\r", ["#2 Basil, is the Hollow safe?                     No"])
+    type_until(game, "g3\r", ["earns a star"])
+    type_until(game, " ", ["Stars 2"])
   })
 }
 
 test "a kill doesn't give back a nudge" with scenarios {
   on_a_machine(() => {
     game = start_afresh()
-    press(game, " ab1\rn", ["Take the Cove?"])
+    type_until(game, " ab1\rn", ["Take the Cove?"])
     kill(game)
-    press(restart(), " g2\r", ["You take the Cove, and it's safe.", "there's no star"])
+    type_until(restart(), " g2\r", ["You take the Cove, and it's safe.", "there's no star"])
   })
 }
 
 test "a kill doesn't give back a lantern, or change the case that follows" with scenarios {
   on_a_machine(() => {
     game = start_afresh()
-    press(game, " g1\r", ["A wrong turn:"])
+    type_until(game, " g1\r", ["A wrong turn:"])
     explanation = screen(game)
     kill(game)
     again = restart()
-    press(again, "", ["fork 1 of 9, with 0 stars and 2 lanterns"])
-    press(again, " ", [explanation])
-    press(again, " ", ["a Ada", "b Bram"])
+    expect_shown(again, ["fork 1 of 9, with 0 stars and 2 lanterns"])
+    type_until(again, " ", [explanation])
+    type_until(again, " ", ["a Ada", "b Bram"])
   })
 }
 
 test "--seed only offers its island while a journey is under way" with scenarios {
   on_a_machine(() => {
-    quit_at_the_second_fork()
+    first = reach_the_second_fork()
+    type_until(first, "a1\r", ["3 questions left"])
+    quit(first)
     game = start("--seed 2 --save S", "j will start island 2.")
-    press(game, "j", ["Start a new journey?"])
-    press(game, "{escape} ", ["The Singing Dunes  fork 2 of 9", "3 questions left"])
-    press(game, "\tjj", ["fork 1 of 9", "Stars 0   Lanterns ●●●"])
+    type_until(game, "j", ["Start a new journey?"])
+    type_until(game, "{escape} ", ["The Singing Dunes  fork 2 of 9", "3 questions left"])
+    type_until(game, "\tjj", ["fork 1 of 9", "Stars 0   Lanterns ●●●"])
     kill(game)
     expect journey.is_same(saved_journey(), Journey.new(2))
   })
@@ -101,25 +70,18 @@ test "--seed only offers its island while a journey is under way" with scenarios
 test "practice is tallied and saved, and leaves the journey alone" with scenarios {
   on_a_machine(() => {
     game = start_afresh()
-    press(game, " ab1\r\t9", ["Practice", " A  B  C  D ", "p Parrot", "4 questions left"])
-    press(game, "a1\r\t", ["Parrot     proved 0 of 1"])
-    press(game, "1ab1\r", ["2 questions left"])
-    is_yes = screen(game).lines().any(line => line.contains("#1") and line.contains("  Yes  "))
-    press(game, if is_yes { "g2\r" } else { "g1\r" }, ["and it's safe"])
-    press(game, " ", ["Practice", "3 questions left"])
-    press(game, "\t", ["Liar       proved 1 of 1"])
+    type_until(game, " ab1\r\t9", ["Practice", " A  B  C  D ", "p Parrot", "4 questions left"])
+    type_until(game, "a1\r\t", ["Parrot     proved 0 of 1"])
+    type_until(game, "1ab1\r", ["2 questions left"])
+    type_until(game, if heard_yes(game) { "g2\r" } else { "g1\r" }, ["and it's safe"])
+    type_until(game, " ", ["Practice", "3 questions left"])
+    type_until(game, "\t", ["Liar       proved 1 of 1"])
     quit(game)
 
     again = restart()
-    press(again, "", ["Liar       proved 1 of 1", "Parrot     proved 0 of 1"])
-    press(again, " ", ["a Aria", "b Bea", "2 questions left", "Stars 0   Lanterns ●●●"])
+    expect_shown(again, ["Liar       proved 1 of 1", "Parrot     proved 0 of 1"])
+    type_until(again, " ", ["a Aria", "b Bea", "2 questions left", "Stars 0   Lanterns ●●●"])
   })
-}
-
-fn save_bytes() -> List<u8> { read_file_bytes("S") else panic("there's no save") }
-
-fn saved_journey() -> Journey {
-  App.resumed(save.decode(save_bytes()) else panic("it can't be read")).journey
 }
 
 // The keys for a journey on island 1, where each letter proves, guesses or takes a wrong turn.
@@ -128,7 +90,7 @@ fn keys_to_travel(turns: Str) -> Text {
   for turn in turns.chars {
     case = game.journey.play.case
     step = if turn == 'p' { keys_to_prove(case) } else { keys_to_guess(case, turn == 'g') }
-    _ = player.press(edit game, "{step} ")
+    _ = press(edit game, "{step} ")
     keys.add("{step} ")
   }
 
@@ -145,41 +107,30 @@ test "the best journey is the one that reached the ship with the most stars" wit
       ("pppgggggg", "3 of 9 stars"),
     ] {
       game = start_afresh()
-      press(game, " {keys_to_travel(turns)}", [ending])
+      type_until(game, " {keys_to_travel(turns)}", [ending])
       quit(game)
     }
 
-    press(restart(), "", ["Best journey  7 stars and 1 lantern\n"])
+    expect_shown(restart(), ["Best journey  7 stars and 1 lantern\n"])
   })
-}
-
-fn expect_refused(complaint: Str) {
-  before = read_file_bytes("S")
-  game = start_command("--seed 1 --save S", has_terminal: true)
-  expect game.wait_for_exit(2s) == 1 and read_file_bytes("S") == before
-  expect "{game.stderr()}{game.terminal_output()}".contains("island: S {complaint}")
 }
 
 test "a file that isn't a save, or is in use, is refused and left as it was" with scenarios {
   on_a_machine(() => {
-    quit_at_the_second_fork()
+    quit(reach_the_second_fork())
     whole = save_bytes()
     for contents in [copy "hello".bytes, copy whole[..whole.size / 2], []] {
       write_file("S", contents)
-      expect_refused("can't be read as a save")
+      expect_refused("--seed 1 --save S", "island: S can't be read as a save")
     }
 
     write_file("S", whole)
     game = restart()
-    expect_refused("is in use")
-    press(game, " b2\r", ["2 questions left"])
-    expect_refused("is in use")
+    expect_refused("--seed 1 --save S", "island: S is in use")
+    type_until(game, " b2\r", ["3 questions left"])
+    expect_refused("--seed 1 --save S", "island: S is in use")
     expect not screen(game).contains("isn't being saved")
   })
-}
-
-fn set_mode(path: Path, mode: Int) {
-  main_host().run_function(() => file_details.chmod(path, mode) catch _ { panic("chmod failed") })
 }
 
 test "in a folder that can't be written to, the game says so until a save works" with scenarios {
@@ -187,35 +138,35 @@ test "in a folder that can't be written to, the game says so until a save works"
     write_file("locked/other", "")
     set_mode("locked", 0o555)
     game = start("--seed 1 --save locked/S", "ISLAND OF LYING GUIDES")
-    press(game, " ab1\r", ["Reef is safe?          Yes", "The game isn't being saved"])
-    press(game, "q", ["Leave the island?"])
+    type_until(game, " ab1\r", ["Reef is safe?          Yes", "The game isn't being saved"])
+    type_until(game, "q", ["Leave the island?"])
 
     // Esc stays, even if it's the key at which saving works again.
     set_mode("locked", 0o755)
-    press(game, "{escape}x", ["[✗]unsafe"])
+    type_until(game, "{escape}x", ["[✗]unsafe"])
     expect not screen(game).contains("isn't being saved")
 
     // The frame that shows a move's result also says that it wasn't saved.
     set_mode("locked", 0o555)
-    press(game, "a1\r", ["1 question left"])
+    type_until(game, "a1\r", ["1 question left"])
     expect screen(game).contains("isn't being saved")
 
     // q tries once more, and needn't ask if that works.
     set_mode("locked", 0o755)
     quit(game)
-    press(start("--save locked/S", "THE CAMP"), " ", ["1 question left"])
+    type_until(start("--save locked/S", "THE CAMP"), " ", ["1 question left"])
   })
 }
 
 test "with no journey under way, --seed starts its island, and the tallies stay" with scenarios {
   on_a_machine(() => {
     game = start("--seed 2 --save S", "ISLAND OF LYING GUIDES")
-    press(game, "\t3n", ["Enter ask"])
+    type_until(game, "\t3n", ["Enter ask"])
     kill(game)
     kill(start_afresh())
     again = restart()
-    press(again, "", ["Wary       proved 0 of 1"])
-    press(again, " ", ["a Aria", "b Bea"])
+    expect_shown(again, ["Wary       proved 0 of 1"])
+    type_until(again, " ", ["a Aria", "b Bea"])
   })
 }
 
@@ -223,7 +174,7 @@ test "with no save, a seed repeats its practice cases" with scenarios {
   on_a_machine(() => {
     screens = ["S", "T"].map(file => {
       game = start("--seed 1 --save {file}", "ISLAND OF LYING GUIDES")
-      press(game, "\t4a1\rb2\rg1\r", ["another case"])
+      type_until(game, "\t4a1\rb2\rg1\r", ["another case"])
       screen(game)
     })
 
@@ -245,7 +196,7 @@ test "of two games that start at once, exactly one plays" with scenarios {
 
     expect games.count(game => game.exit_code() == 1) == 1
     winner = games.first_where(game => game.exit_code() is none) else panic("neither plays")
-    press(winner, " a1\r", ["2 questions left"])
+    type_until(winner, " a1\r", ["2 questions left"])
     expect saved_journey().play.case.visit.heard.size == 1
   })
 }
@@ -254,7 +205,7 @@ test "whatever fails, a result that was shown with no warning is in the save" wi
   set_time_limit(300s)
   on_a_machine(() => {
     game = start_afresh()
-    press(game, " ab1\r", ["2 questions left"])
+    type_until(game, " ab1\r", ["2 questions left"])
     simulate(() => {
       game.type_text("g1\r")
       scenarios.wait(1s)
@@ -272,63 +223,48 @@ test "whatever fails, a result that was shown with no warning is in the save" wi
 test "after a panic while the save is looked at, the game goes on and is saved" with scenarios {
   on_a_machine(() => {
     game = start_afresh()
-    press(game, " ab1\r", ["2 questions left"])
+    type_until(game, " ab1\r", ["2 questions left"])
     simulate(replay: "task_panic(Disk.read_at_yielding, 1)", () => {
       game.type_text("z")
       scenarios.wait(1s)
-      press(game, "g1\r", ["A wrong turn:"])
+      type_until(game, "g1\r", ["A wrong turn:"])
     })
 
     expect saved_journey().lanterns == 2
-    expect_refused("is in use")
+    expect_refused("--seed 1 --save S", "island: S is in use")
   })
 }
-
-// Does something to the machine's files, as the player might in another terminal.
-fn in_a_shell(command: fn() fails io.Error) {
-  main_host().run_function(() => command() catch e { panic("the command failed: {e}") })
-}
-
-fn overwrite_save(contents: [u8]) { in_a_shell(() => save_file.overwrite("S", contents)) }
-
-fn reach_the_second_fork(options: Str = "--save S") -> HostProcess {
-  game = start("--seed 1 {options}", "ISLAND OF LYING GUIDES")
-  press(game, " ab1\rg2\r ", ["fork 2 of 9"])
-  game
-}
-
-const camp_at_the_second_fork = "fork 2 of 9, with 1 star and 3 lanterns"
 
 test "a backup that's copied over the save during a game is left alone" with scenarios {
   on_a_machine(() => {
     quit(reach_the_second_fork("--save B"))
     backup = read_file_bytes("B") else panic("there's no backup")
     game = start("--seed 2 --save S", "ISLAND OF LYING GUIDES")
-    press(game, " ", ["3 questions left"])
+    type_until(game, " ", ["3 questions left"])
     overwrite_save(backup)
-    press(game, "a1\r", ["2 questions left", "The game isn't being saved"])
-    press(game, "q", ["Leave the island?"])
+    type_until(game, "a1\r", ["2 questions left", "The game isn't being saved"])
+    type_until(game, "q", ["Leave the island?"])
     quit(game)
     expect save_bytes() == backup
-    press(restart(), "", [camp_at_the_second_fork])
+    expect_shown(restart(), [camp_at_the_second_fork])
   })
 }
 
 test "saving stops while the save holds something else, and resumes once it's back" with scenarios {
   on_a_machine(() => {
     game = start("--seed 2 --save S", "ISLAND OF LYING GUIDES")
-    press(game, " ", ["3 questions left"])
+    type_until(game, " ", ["3 questions left"])
     ours = save_bytes()
     other = each(copy "my notes\n".bytes, List<u8>(), concat([ours, "!"]))
     overwrite_save(other)
-    press(game, "a1\r", ["2 questions left", "The game isn't being saved"])
+    type_until(game, "a1\r", ["2 questions left", "The game isn't being saved"])
     expect save_bytes() == other
 
     overwrite_save(ours)
     game.type_text(escape)
     expect becomes_true(2s, () => not screen(game).contains("isn't being saved"))
     kill(game)
-    press(restart(), " ", ["#1 ", "2 questions left"])
+    type_until(restart(), " ", ["#1 ", "2 questions left"])
   })
 }
 
@@ -338,7 +274,7 @@ test "q writes a save that has gone, and needn't ask" with scenarios {
     in_a_shell(() => io.remove("S"))
     quit(game)
     expect read_file_bytes("S") is not none
-    press(restart(), "", [camp_at_the_second_fork])
+    expect_shown(restart(), [camp_at_the_second_fork])
   })
 }
 
@@ -347,7 +283,7 @@ test "q asks first if something else is in the save's place, and leaves it" with
     game = reach_the_second_fork()
     other = each("", "my notes\n")
     if other == "" { overwrite_save(other) } else { in_a_shell(() => io.save("S", other)) }
-    press(game, "q", ["Leave the island?", "This journey won't be saved."])
+    type_until(game, "q", ["Leave the island?", "This journey won't be saved."])
     quit(game)
     expect save_bytes() == other.bytes
   })
@@ -358,7 +294,7 @@ test "q asks first if a save that has gone can't be written again" with scenario
     game = reach_the_second_fork("--save locked/S")
     in_a_shell(() => io.remove("locked/S"))
     set_mode("locked", 0o555)
-    press(game, "q", ["Leave the island?", "The game isn't being saved"])
+    type_until(game, "q", ["Leave the island?", "The game isn't being saved"])
     quit(game)
   })
 }
@@ -385,10 +321,10 @@ test "on any screen, q quits without asking just when it leaves everything in th
   on_a_machine(() => {
     game = reach_the_second_fork()
     (keys, landmark) = ways_to_screens[place % ways_to_screens.size]
-    press(game, keys, [landmark])
+    type_until(game, keys, [landmark])
     if is_window_too_small {
       game.resize(60, 20)
-      press(game, "", ["Make the window"])
+      expect_shown(game, ["Make the window"])
     }
 
     everything = save_bytes()
@@ -399,7 +335,7 @@ test "on any screen, q quits without asking just when it leaves everything in th
       game.type_text(key)
       expect game.wait_for_exit(2s) == 0 and read_file_bytes("S") == everything
     } else {
-      press(game, key, ["Leave the island?", "won't be saved"])
+      type_until(game, key, ["Leave the island?", "won't be saved"])
       quit(game)
       expect read_file_bytes("S") == found
     }
@@ -419,26 +355,16 @@ test "q asks again if the save is lost while its question says that all is saved
     game = reach_the_second_fork()
     everything = save_bytes()
     overwrite_save("")
-    press(game, "q", ["This journey won't be saved."])
+    type_until(game, "q", ["This journey won't be saved."])
     overwrite_save(everything)
-    press(game, "z", ["This journey is now saved."])
+    type_until(game, "z", ["This journey is now saved."])
     overwrite_save("")
-    press(game, "q", ["This journey won't be saved."])
+    type_until(game, "q", ["This journey won't be saved."])
     quit(game)
   })
 }
 
-fn at_home(scene: fn()) {
-  scenarios.run(main.main, autostart: false, settings: ["HOME=/h"], scene)
-}
-
 const usual_folder: Path = "/h/.local/share/island-of-lying-guides"
-
-fn expect_unreadable(options: Str) {
-  game = start_command(options, has_terminal: true)
-  expect game.wait_for_exit(2s) == 1
-  expect "{game.stderr()}{game.terminal_output()}".contains("save can't be read as a save")
-}
 
 test "a link out of the game's folder is refused, and --save opens its file" with scenarios {
   at_home(() => {
@@ -451,10 +377,11 @@ test "a link out of the game's folder is refused, and --save opens its file" wit
       file_details.make_symlink(target, link)
     })
 
-    before = main_host().edit_disk(disk => disk.files)
-    for options in ["", "--save {link.display()}"] { expect_unreadable(options) }
-    expect main_host().edit_disk(disk => disk.files) == before
-    press(start("--save /h/sync/save", "THE CAMP"), "", [camp_at_the_second_fork])
+    for options in ["", "--save {link.display()}"] {
+      expect_refused(options, "save can't be read as a save")
+    }
+
+    expect_shown(start("--save /h/sync/save", "THE CAMP"), [camp_at_the_second_fork])
   })
 }
 
@@ -467,9 +394,9 @@ test "the game's whole folder can be a link, which is read and saved through" wi
     })
 
     game = start("", camp_at_the_second_fork)
-    press(game, " a1\r", ["3 questions left"])
+    type_until(game, " a1\r", ["3 questions left"])
     quit(game)
-    press(start("--save /h/sync/save", "THE CAMP"), " ", ["3 questions left"])
+    type_until(start("--save /h/sync/save", "THE CAMP"), " ", ["3 questions left"])
   })
 }
 
@@ -496,12 +423,12 @@ test "a bad option, --help and a folder for a save each say so, and make no file
 test "q's question takes its warning back once the save is back" with scenarios {
   on_a_machine(() => {
     game = start_afresh()
-    press(game, "\t1a1\r", ["2 questions left"])
+    type_until(game, "\t1a1\r", ["2 questions left"])
     everything = save_bytes()
     overwrite_save("")
-    press(game, "q", ["Your latest play won't be saved.", "isn't being saved"])
+    type_until(game, "q", ["Your latest play won't be saved.", "isn't being saved"])
     overwrite_save(everything)
-    press(game, "z", ["Your latest play is now saved."])
+    type_until(game, "z", ["Your latest play is now saved."])
     expect not screen(game).contains("isn't being saved")
   })
 }
@@ -509,14 +436,14 @@ test "q's question takes its warning back once the save is back" with scenarios 
 test "the ending's Enter starts the island that --seed offered" with scenarios {
   on_a_machine(() => {
     first = start_afresh()
-    press(first, " g1\r g1\r ", ["Lanterns ●○○"])
+    type_until(first, " g1\r g1\r ", ["Lanterns ●○○"])
     quit(first)
     game = start("--seed 2 --save S", "j will start island 2.")
-    press(game, "", ["1 lantern\n"])
-    press(game, " g1\r ", ["--seed 1."])
-    press(game, "\r", ["fork 1 of 9", "a Ada", "b Basil", "Lanterns ●●●"])
+    expect_shown(game, ["1 lantern\n"])
+    type_until(game, " g1\r ", ["--seed 1."])
+    type_until(game, "\r", ["fork 1 of 9", "a Ada", "b Basil", "Lanterns ●●●"])
     expect journey.is_same(saved_journey(), Journey.new(2))
-    press(game, "\t", ["THE CAMP"])
+    type_until(game, "\t", ["THE CAMP"])
     expect not screen(game).contains("will start island")
   })
 }
@@ -524,10 +451,10 @@ test "the ending's Enter starts the island that --seed offered" with scenarios {
 test "q's question covers j's, and a window that's too small still has the warning" with scenarios {
   on_a_machine(() => {
     game = start_afresh()
-    press(game, " a1\r", ["2 questions left"])
+    type_until(game, " a1\r", ["2 questions left"])
     overwrite_save("")
-    press(game, "\tjq", ["Leave the island?"])
-    press(game, escape, ["Start a new journey?"])
+    type_until(game, "\tjq", ["Leave the island?"])
+    type_until(game, escape, ["Start a new journey?"])
     asking = screen(game)
     game.type_text("?")
     scenarios.wait(1s)
@@ -537,7 +464,7 @@ test "q's question covers j's, and a window that's too small still has the warni
     expect screen(game).contains("THE CAMP") and not screen(game).contains("Start a new journey?")
 
     game.resize(79, 24)
-    press(game, "", [
+    expect_shown(game, [
       "Make the window at least 80 by 24, or press q to quit.",
       "The game isn't being saved: it has changed since it was read",
     ])
