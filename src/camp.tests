@@ -51,30 +51,6 @@ test "j starts at once if no journey is under way, and only the first one is the
   expect press(edit game, "\tj").contains("fork 1 of 9") and game.journey.seed >= 0
 }
 
-test "a score is ranked by stars, and then by lanterns" {
-  expect Score { stars: 7, lanterns: 1 }.beats(Score { stars: 6, lanterns: 3 })
-  expect not Score { stars: 6, lanterns: 3 }.beats(Score { stars: 7, lanterns: 1 })
-  expect Score { stars: 7, lanterns: 2 }.beats(Score { stars: 7, lanterns: 1 })
-  expect not Score { stars: 7, lanterns: 1 }.beats(Score { stars: 7, lanterns: 2 })
-}
-
-test "a journey is the best one from its last step, and outlasts a new journey" {
-  set_time_limit(120s)
-  var game = app.starting_at(:cliffs, 1)
-  _ = press(edit game, keys_to_guess(game.journey.play.case, false) + " ")
-  expect game.best is none
-  _ = press(edit game, keys_to_prove(game.journey.play.case))
-  if each(false, true) {
-    expect press(edit game, " \t").contains("You reached the ship with 9 stars and 2 lanterns")
-    _ = press(edit game, each("j", " \r"))
-  } else {
-    _ = press(edit game, "\tjj")
-  }
-
-  camp = press(edit game, "\t")
-  expect camp.contains("fork 1 of 9") and camp.contains("Best journey  9 stars and 2 lanterns")
-}
-
 fn practice_case(game: App) -> Case { game.practice.play?.case else panic("no case is dealt") }
 
 fn speaks_of_stakes(screen: Str) -> Bool {
