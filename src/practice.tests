@@ -1,16 +1,17 @@
-import ./case { Case, secret_of }
+import ./app { App }
+import ./case { Case }
 import ./journey { Journey }
-import ./player { keys_to_guess, keys_to_prove }
+import ./player { down, keys_to_guess, keys_to_prove, press, response }
 import ./view
 
-fn Practice.case(self) -> Case { @play?.case else panic("no case is dealt") }
+pub fn case_of(practice: Practice) -> Case { practice.play?.case else panic("no case is dealt") }
 
 fn Practice.explanation(self) -> Text {
   (@play?.explanation else panic("no path was walked")).text()
 }
 
-fn Practice.type_keys(edit self, keys: Str) {
-  for action in view.actions_for(keys) { @act(action) }
+pub fn type_keys(edit practice: Practice, keys: Str) {
+  for action in view.actions_for(keys) { practice.act(action) }
 }
 
 fn dealt(stage: Stage, seed: Int) -> Practice {
@@ -19,11 +20,15 @@ fn dealt(stage: Stage, seed: Int) -> Practice {
   practice
 }
 
+fn speaks_of_stakes(screen: Str) -> Bool {
+  ["star", "lantern", "★", "☆"].any(word => screen.lower_ascii().contains(word))
+}
+
 test "a case is tried once, from its first question, nudge or walk, and stays so when it's left" {
   (keys, tried) =
     each(("", 0), ("a\r", 0), ("g1", 0), ("a1\r", 1), ("n", 1), ("g1\r", 1), ("nn\ra1\rg1\r", 1))
   var practice = dealt(:dunes, 1)
-  practice.type_keys(keys)
+  type_keys(edit practice, keys)
   practice.leave()
   practice.deal(:dunes)
   for stage in Stage.all {
@@ -35,20 +40,20 @@ test "only what would earn a star is proved, and no explanation speaks of stars 
   set_time_limit(120s)
   stage = each(Stage.all)
   start = dealt(stage, 1)
-  proof_keys = keys_to_prove(start.case())
+  proof_keys = keys_to_prove(case_of(start))
   questions = proof_keys[..proof_keys.size - "g1\r".size]
   endings: List<(Text, Size, Text)> = [
     (proof_keys, 1, "Your answers proved it, and that goes in your tally."),
     ("{questions}n\r", 0, "You had a nudge, so it doesn't count as proved."),
-    (keys_to_guess(start.case(), true), 0, "That was luck, so it doesn't count as proved."),
-    ("{questions}{keys_to_guess(start.case(), false)}", 0, "The answers had settled it"),
+    (keys_to_guess(case_of(start), true), 0, "That was luck, so it doesn't count as proved."),
+    ("{questions}{keys_to_guess(case_of(start), false)}", 0, "The answers had settled it"),
   ]
   for (keys, proved, remark) in endings {
     var practice = copy start
-    practice.type_keys(keys)
+    type_keys(edit practice, keys)
     text = practice.explanation()
     expect practice.tallies[Int(stage)] == Tally { tried: 1, proved } and text.contains(remark)
-    expect not ["star", "★", "lantern"].any(word => text.lower_ascii().contains(word))
+    expect not speaks_of_stakes(text)
   }
 }
 
@@ -59,8 +64,8 @@ test "a seed repeats its practice cases, and they match its journey's no more th
     for deal in 0..3 {
       practice.deal(:landing)
       again.deal(:landing)
-      expect practice.case() == again.case()
-      if practice.case() == Journey.new(seed).play.case { matches.increment(deal) }
+      expect case_of(practice) == case_of(again)
+      if case_of(practice) == Journey.new(seed).play.case { matches.increment(deal) }
     }
   }
 
@@ -68,69 +73,64 @@ test "a seed repeats its practice cases, and they match its journey's no more th
   expect matches.size == 3 and matches.all((_, count) => 70 <= count <= 130)
 }
 
-// Who has come, what's posted, the safe path and each guide's pattern.
-fn Practice.summary(self) -> Text {
-  play = @play else panic("no case is dealt")
-  fork = play.case.visit.fork
-  secret = secret_of(play.case)
-  guides = fork.guides().map(guide => "{play.names.guide(guide)}={secret.cast[Int(guide)].key}")
-  "{fork.posted.map(it => "{it.key}").join("")} {secret.safe + 1} {guides.join(" ")}"
-}
-
-// What seed 1 dealt at each fork in turn, in the last release that had no picks.
-const usual_deals = [
-  "hl 2 Ada=l Basil=h",
-  "hs 1 Amos=s Bram=h",
-  "hlw 2 Aria=h Basil=w Cato=l",
-  "hlr 1 Amos=l Basil=r Cato=h",
-  "lry 2 Ada=y Bea=l",
-  "lst 3 Aria=s Basil=l Cobb=t",
-  "wryf 1 Amos=y Bram=w Cato=r",
-  "rtfm 1 Amos=r Basil=m Cobb=f",
-  "srfp 2 Ada=r Bea=p Cato=s Drum=f",
-]
-
-test "with no pick, a cleared one or the fork's own pattern, practice deals what it always has" {
+test "each digit deals a case of its fork, with the journey's allowance and no word of stakes" {
   set_time_limit(120s)
-  way = each("none", "cleared", "own")
-  var practice = Practice.new(1)
-  for at, stage in Stage.all {
-    if way != "none" { practice.toggle_pick(stage.debut) }
-    if way == "cleared" { practice.toggle_pick(stage.debut) }
-    practice.deal(stage)
-    expect practice.summary() == usual_deals[at]
-    practice.leave()
-  }
+  stage = each(Stage.all)
+  number = Int(stage) + 1
+  var game = App.new(1)
+  screen = press(edit game, "ab1\rg2\r \t{number}")
+  heading = screen.lines()[0].trim()
+  expect heading.contains("fork {number} of 9") and heading.ends_with("Practice")
+  expect screen.contains(stage.debut.rule) and screen.contains("{stage.allowance()} questions left")
+  expect screen.contains("Tab camp") and screen.contains("q quit") and not speaks_of_stakes(screen)
+  expect press(edit game, "x").contains("[✗]unsafe")
+
+  proved = press(edit game, keys_to_prove(case_of(game.practice)))
+  expect proved.contains("goes in your tally") and not speaks_of_stakes(proved)
+  next = press(edit game, " ")
+  expect next.contains("fork {number} of 9") and not next.contains("✗")
+  expect press(edit game, "\t").contains("{stage.debut.title.pad_end(11)}proved 1 of 1")
 }
 
-test "a pick is posted beside the fork's own pattern in case after case, which are all tallied" {
+test "wrong turns never end practice, and the help leads back to the case" {
+  var game = App.new(1)
+  _ = press(edit game, "\t1")
+  for _ in 0..5 {
+    expect press(edit game, keys_to_guess(case_of(game.practice), false)).contains("A wrong turn")
+    screen = press(edit game, " ")
+    expect screen.contains("Practice") and press(edit game, "? ") == screen
+  }
+
+  expect press(edit game, "?\t").contains("proved 0 of 5")
+}
+
+test "in practice too, a nudge admits it when there's no sure way left, until the next key" {
+  no_way = "From here, no questioning is sure to settle it. You may have to guess."
+  var game = App.new(1)
+  expect press(edit game, "\t1a1\ra1\ra1\rn").contains(no_way)
+  expect press(edit game, "z").contains("The guides will say no more. Time to choose.")
+  expect press(edit game, "\t").contains("The Landing         Liar       proved 0 of 1")
+}
+
+test "practice leaves the journey alone, and looks the same whatever the journey's secret is" (
+  presses: List<u8>,
+) {
   set_time_limit(120s)
-  (stage, pick) = each(
-    (Stage.landing, Pattern.yeasayer),
-    (Stage.falls, Pattern.honest),
-    (Stage.ruins, Pattern.parrot),
-    (Stage.ridge, Pattern.seesaw),
-  )
-  var practice = Practice.new(1)
-  practice.toggle_pick(pick)
-  for count in 1..=5 {
-    practice.deal(stage)
-    posted = practice.case().visit.fork.posted
-    expect posted.has(pick) and posted.has(stage.debut) and posted.size == stage.posted
-    practice.type_keys(keys_to_prove(practice.case()))
-    expect practice.tallies[Int(stage)] == Tally { tried: count, proved: count }
+  var game = App.new(1)
+  fork = press(edit game, "a1\rx{down}ab")
+  before = game.journey
+  visit = before.play.case.visit
+  other = visit.fork.worlds_fitting(visit.heard).first_where(world => world.safe == 0)
+  var twin = app.with_secret(game, other else panic("either path could be safe"), 2)
+
+  // Space isn't pressed at the camp, where it would return to the journey.
+  keys = [
+    "\t1", "\t2", "\t3", "\tf1", "\ty2", "\tp53", "a1\r", "ab2\r", "n", "n\r", "g1\r", "g2\r", "x",
+    " ", "??", "b",
+  ]
+  for key in ["\t1"] + presses.first_items(30).map(index => keys[index % keys.size]) {
+    expect response(edit game, key) == response(edit twin, key)
   }
-}
 
-test "the Parrot at the falls deals nothing, and changes no tally or later case" {
-  var practice = Practice.new(1)
-  practice.toggle_pick(:parrot)
-  practice.deal(:falls)
-  expect practice.play is none and practice.refused == :falls and practice.pick == :parrot
-  expect practice.tallies == Practice.new(1).tallies
-
-  practice.toggle_pick(:parrot)
-  expect practice.refused is none
-  practice.deal(:landing)
-  expect practice.summary() == usual_deals[0]
+  expect press(edit game, "\t ") == fork and journey.is_same(game.journey, before)
 }
