@@ -7,6 +7,7 @@ import ./machine {
 }
 import ./player { escape }
 import ./save_file
+import ./screen_kinds { after_play }
 
 test "q writes a save that has gone, and needn't ask" with scenarios {
   on_a_machine(() => {
@@ -47,18 +48,6 @@ test "q asks first if a save that has gone can't be written again" with scenario
   })
 }
 
-// The keys that lead from the second fork to each kind of screen, and something that it shows.
-const ways_to_screens = [
-  ("a1\rb", "Ask if a path is safe"),
-  ("?", "Show this page."),
-  ("g1\r", "A wrong turn"),
-  ("g1\r ".repeat(4), "Your last lantern goes out"),
-  ("\t", "THE CAMP"),
-  ("\tj", "Start a new journey?"),
-  ("\t1n", "Enter ask"),
-  ("\t1g1\r", "another case"),
-]
-
 test "on any screen, q quits without asking just when it leaves everything in the save" (
   place: u8,
   is_window_too_small: Bool,
@@ -67,9 +56,10 @@ test "on any screen, q quits without asking just when it leaves everything in th
 ) with scenarios {
   set_time_limit(300s)
   on_a_machine(() => {
-    game = reach_the_second_fork()
-    (keys, landmark) = ways_to_screens[place % ways_to_screens.size]
-    type_until(game, keys, [landmark])
+    game = start_afresh()
+    type_until(game, " ", ["Whom will you ask?"])
+    kind = after_play[place % after_play.size]
+    type_until(game, kind.keys, [kind.landmark])
     if is_window_too_small {
       game.resize(60, 20)
       expect_shown(game, ["Make the window"])

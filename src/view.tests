@@ -1,5 +1,6 @@
-import ./app { offering }
+import ./app { offering, unsaved }
 import ./player { down, escape, left, press, response, right, up }
+import ./screen_kinds { after_play, every_kind }
 
 // What these letters, digits and Enters do at a fork, for tests that need no screen.
 pub fn actions_for(keys: Str) -> List<Action> {
@@ -178,31 +179,22 @@ test "Enter or Esc closes the help and asks nothing, and its keys say where Spac
   expect screen_after("a1\t?").lines()[23].trim().starts_with("Space back")
 }
 
-// Island 1, in a game that can't be saved.
-fn unsaved() -> App {
-  var app = App.new(1)
-  app.note_save("the disk is full")
-  app
-}
-
 fn unsaved_screen_after(keys: Str) -> Text {
-  var app = unsaved()
+  var app = unsaved(App.new(1))
   press(edit app, keys)
 }
 
-fn has_quit_after(keys: Str, size: (Int, Int) = (80, 24), take game: App = unsaved()) -> Bool {
+fn has_quit_after(
+  keys: Str,
+  size: (Int, Int) = (80, 24),
+  take game: App = unsaved(App.new(1)),
+) -> Bool {
   var app = game
   response(edit app, keys, size).has_quit
 }
 
-// Keys that lead to each kind of screen, with something to lose.
-const played = [
-  "a1\r", "n", "g1\r", "g1\r ", "g1\r g1\r g1\r ", "a1\r?", "a1\r\t", "a1\r\tj", "\t1n", "\t1g1\r",
-  "\t1n\t",
-]
-
 test "q quits at once from every screen while the game is being saved, and otherwise asks" {
-  for keys in played {
+  for keys in after_play.map(it => it.keys) {
     expect has_quit_after("{keys}q", game: App.new(1))
     expect unsaved_screen_after("{keys}q").contains("Leave the island?")
     expect not has_quit_after("{keys}q") and has_quit_after("{keys}qq")
@@ -210,7 +202,7 @@ test "q quits at once from every screen while the game is being saved, and other
 }
 
 test "every screen says that the game isn't being saved, and hides nothing to say it" {
-  for keys in played[..] + ["?", "\t9", "\t8abl", "\tp5"] {
+  for keys in every_kind.map(it => it.keys) + ["\t9", "\t8abl"] {
     lines = unsaved_screen_after(keys).lines().map(line => "{line}")
     changed = screen_after(keys).lines().filter(line => not lines.has("{line}"))
     expect lines.any(line => line.contains("The game isn't being saved: the disk is full"))
@@ -244,37 +236,19 @@ fn are_alike(app: App, key: Char, other_key: Char, size: (Int, Int)) -> Bool {
   response(edit one, "{key}", size) == response(edit other, "{other_key}", size)
 }
 
-// The test that calls this runs once for each kind of screen, with and without the warning.
+// The test that calls this runs once for each kind of screen, with and without the warning, and
+// then for `q`'s question over a fork and over the help.
 fn on_each_screen() -> App {
-  (keys, landmark) = each(
-    ("", "Whom will you ask?"),
-    ("a", "Ask if a path is safe"),
-    ("ab", "or follows a pattern"),
-    ("ab1", "Enter ask"),
-    ("g", "Which path will you take?"),
-    ("g1", "Enter walk"),
-    ("a1\r", "2 questions left"),
-    ("a1\ra1\ra1\rn", "You may have to guess"),
-    ("?", "Show this page."),
-    ("a1\r?", "Show this page."),
-    ("a1\rq", "Leave the island?"),
-    ("a1\r?q", "Leave the island?"),
-    ("\t", "THE CAMP"),
-    ("a1\r\t", "THE CAMP"),
-    ("\tt", "Picked: Touchy"),
-    ("\tp5", "without luck"),
-    ("a1\r\tj", "Start a new journey?"),
-    ("\t2", "Practice"),
-    ("\t2ab", "or follows a pattern"),
-    ("\t2g1\r", "another case"),
-    ("g1\r", "A wrong turn"),
-    ("g2\r", "and it's safe"),
-    ("g1\r ".repeat(3), "Your last lantern goes out"),
-  )
-  var app = offering(App.new(1), 2)  // A random island would differ from one j to the next.
-  app.note_save(unsaved().save_problem)
-  expect press(edit app, keys).contains(landmark)
-  if landmark != "Leave the island?" and each(false, true) { app.note_save(none) }
+  // A random island would differ from one j to the next.
+  var app = unsaved(offering(App.new(1), 2))
+  if each(false, true) {
+    expect press(edit app, each("a1\rq", "a1\r?q")).contains("Leave the island?")
+  } else {
+    kind = each(every_kind)
+    expect press(edit app, kind.keys).contains(kind.landmark)
+    if each(false, true) { app.note_save(none) }
+  }
+
   app
 }
 
