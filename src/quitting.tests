@@ -1,13 +1,45 @@
 // When `q` asks first, and what it leaves in the save.
 import io
 import server/scenarios { read_file_bytes }
+import ./app { App, unsaved }
 import ./machine {
   camp_at_the_second_fork, expect_shown, in_a_shell, on_a_machine, overwrite_save, quit,
   reach_the_second_fork, restart, save_bytes, screen, set_mode, start_afresh, type_until,
 }
-import ./player { escape }
+import ./player { escape, press, response }
 import ./save_file
-import ./screen_kinds { after_play }
+import ./screen_kinds { after_play, before_play, every_kind }
+
+fn quits_after(take app: App, keys: Str, size: (Int, Int) = (80, 24)) -> Bool {
+  var game = app
+  response(edit game, keys, size).has_quit
+}
+
+test "q quits at once from every screen while the game is being saved" {
+  expect quits_after(App.new(1), "{each(every_kind).keys}q")
+}
+
+test "while saving fails, q quits at once if there's nothing to lose" {
+  expect quits_after(unsaved(App.new(1)), "{each(before_play).keys}q")
+}
+
+test "while saving fails, q asks before play is lost, Esc stays, and a second q quits" {
+  has_caps_lock = each(false, true)
+  q = if has_caps_lock { "Q" } else { "q" }
+  keys = each(after_play).keys
+  var game = unsaved(App.new(1))
+
+  // Like any key, the z ends a notice.
+  before = press(edit game, if has_caps_lock { "{keys.upper_ascii()}Z" } else { "{keys}z" })
+  expect not quits_after(game, q) and quits_after(game, "{q}{q}")
+  expect press(edit game, q).contains("Leave the island?")
+
+  // No move is made behind the question, and the next q asks anew.
+  expect press(edit game, "g1\r{escape}") == before
+  expect not quits_after(game, q) and quits_after(game, "{q}{q}")
+}
+
+test "Q quits a window that's too small" { expect quits_after(unsaved(App.new(1)), "Q", (60, 20)) }
 
 test "q writes a save that has gone, and needn't ask" with scenarios {
   on_a_machine(() => {

@@ -1,6 +1,6 @@
 import ./app { offering, unsaved }
 import ./player { down, escape, left, press, response, right, up }
-import ./screen_kinds { after_play, every_kind }
+import ./screen_kinds { every_kind }
 
 // What these letters, digits and Enters do at a fork, for tests that need no screen.
 pub fn actions_for(keys: Str) -> List<Action> {
@@ -184,23 +184,6 @@ fn unsaved_screen_after(keys: Str) -> Text {
   press(edit app, keys)
 }
 
-fn has_quit_after(
-  keys: Str,
-  size: (Int, Int) = (80, 24),
-  take game: App = unsaved(App.new(1)),
-) -> Bool {
-  var app = game
-  response(edit app, keys, size).has_quit
-}
-
-test "q quits at once from every screen while the game is being saved, and otherwise asks" {
-  for keys in after_play.map(it => it.keys) {
-    expect has_quit_after("{keys}q", game: App.new(1))
-    expect unsaved_screen_after("{keys}q").contains("Leave the island?")
-    expect not has_quit_after("{keys}q") and has_quit_after("{keys}qq")
-  }
-}
-
 test "every screen says that the game isn't being saved, and hides nothing to say it" {
   for keys in every_kind.map(it => it.keys) + ["\t9", "\t8abl"] {
     lines = unsaved_screen_after(keys).lines().map(line => "{line}")
@@ -208,27 +191,6 @@ test "every screen says that the game isn't being saved, and hides nothing to sa
     expect lines.any(line => line.contains("The game isn't being saved: the disk is full"))
     expect changed is [line] and line.trim().starts_with("────")
   }
-}
-
-test "while saving fails, q asks first if there's a journey to lose" {
-  expect has_quit_after("q") and not has_quit_after("a1\rq") and has_quit_after("a1\rqq")
-  expect has_quit_after("ab1q") and not has_quit_after("nq")
-  expect unsaved_screen_after("a1\rqg1\r{escape}") == unsaved_screen_after("a1\r")
-}
-
-test "while saving fails, q asks first after a wrong turn at the first fork" {
-  expect not has_quit_after("g1\r q")
-  expect unsaved_screen_after("g1\r q").contains("Leave the island?")
-}
-
-test "Q quits a window that's too small" { expect has_quit_after("Q", (60, 20)) }
-
-test "with Caps Lock on, Q asks first, Esc stays, and Q twice quits" {
-  expect unsaved_screen_after("AB1\rQ").contains("Leave the island?")
-    and not has_quit_after("AB1\rQ")
-  stayed = unsaved_screen_after("AB1\rQ{escape}")
-  expect stayed.contains("2 questions left") and not stayed.contains("Leave the island?")
-  expect has_quit_after("AB1\rQ{escape}QQ")
 }
 
 fn are_alike(app: App, key: Char, other_key: Char, size: (Int, Int)) -> Bool {
