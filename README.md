@@ -1,18 +1,40 @@
 # Island of Lying Guides
-A game of deduction for the terminal. At each of nine forks, a few guides know which path is safe,
-and each lies in one of the posted patterns. You have only so many questions, but careful ones are
-always enough.
+This is a game of deduction for the terminal, for anyone who likes the old riddle of the guide who
+always lies and the one who never does. You cross an island by nine forks. At each, a few guides
+know which path is safe, and each follows one of the posted patterns of truth and lies. You aren't
+told who follows which. You have only so many questions, but careful ones are always enough.
+
+## Building it
+Build the game with Stet, and run it in a UTF-8 terminal of at least 80 columns by 24 rows.
 
     stet build
     tmp/main              # go on from the save, or start on a random island
     tmp/main --seed 1     # the same island every time
     tmp/main --save FILE  # keep the game in another file
 
-It needs a UTF-8 terminal of at least 80 columns by 24 rows.
-
 Every build warns that "the program uses a path that check can't trace". Expect that warning, which
 is harmless. The game makes any missing folders on the way to `--save FILE`. Its limits in
 package.stet allow that, but the compiler can't tell unless they let it edit the whole folder.
+
+## A first fork
+Start island 1 with a save file that doesn't exist yet, and press Space to leave the help page.
+
+    tmp/main --seed 1 --save tmp/example
+
+Aria and Bea stand where the way divides, to the Reef (path 1) and the Cove (path 2). One of them is
+Honest and never lies. The other is the Liar, and always does. Press `a` `b` `1` Enter, and the
+transcript shows your question and its answer:
+
+    #1 Aria, would Bea say the Reef is safe?          Yes
+
+That answer has passed through exactly one lie. If Aria is Honest, she has truly reported Bea's lie.
+If Aria is the Liar, she has lied about Bea's true answer. Either way, "Yes" is wrong about the Reef,
+so the Cove is the safe path. Press `g` `2` Enter to take it:
+
+    You take the Cove, and it's safe.
+    ★ Your answers proved it, and that earns a star.
+
+Space goes on to the second fork, and `q` quits. Remove tmp/example to play the example again.
 
 ## Playing
 | Keys | |
@@ -29,9 +51,12 @@ package.stet allow that, but the compiler can't tell unless they let it edit the
 
 Capitals work too, so Caps Lock makes no difference. Ctrl-H is the same as Backspace.
 
-Prove a path safe before you take it, and you earn a star. A wrong turn costs one of your three
-lanterns, and is explained from what you heard. Each fork brings a new pattern, and the questions to
-spare run down from two to none.
+Prove a path safe before you take it, and you earn a star. A lucky guess passes the fork with none.
+A wrong turn costs one of your three lanterns, and is explained from what you heard. You then get a
+new case at the same fork, unless that was your last lantern, which ends the journey.
+
+Each fork brings a new pattern. At first you get two more questions than careful play needs, and by
+the last fork you get none to spare.
 
 ## The camp
 The camp shows your journey, your best one that reached the ship, and a practice tally for each fork.
@@ -43,8 +68,12 @@ The camp shows your journey, your best one that reached the ship, and a practice
 | `1` to `9` | Practice that fork, with nothing at stake. Tab leaves the case. |
 | `h` `l` `s` `w` `r` `y` `t` `f` `m` `p` | Pick that pattern to practice. The same letter again clears the pick. |
 
-A practice case is tried from its first question, nudge or walk, and proved if it would have earned
-a star. `--seed N` never discards a journey that's under way: the camp opens, and `j` starts island N.
+A journey is under way from its first question, nudge or walk until its ending. `--seed N` never
+discards one that's under way: the camp opens, and `j` starts island N. Journeys are ranked by stars,
+and then by lanterns.
+
+A practice case counts as tried from its first question, nudge or walk, and as proved if it would
+have earned a star.
 
 While a pattern is picked, every practice case posts it beside the fork's own pattern, with the
 fork's usual allowance. A few picks leave one question fewer to spare, and NOTES.md lists them. Fork
@@ -77,117 +106,62 @@ follow a link that leads out of that folder from inside it. It then says that th
 and exits with 1, as it does if it can't look into the save's folder.
 
 ## How sure is it?
-A *sure plan* is a way of questioning that finds the safe path with the questions that are left,
-whichever path that is and whoever follows which pattern.
+What's *proved* holds for every case, and `stet prove` checks it. What's *tested* is tried by
+`stet test --scripts`. The proofs are about the game's rules. That each key makes the right move,
+and that the screen shows the result in the right words, is only tested. The numbers are those of
+the rules in NOTES.md.
 
-**Proved**
-
-These proofs are about the game's rules. That each key makes the right move, and that the screen
-shows the result in the right words, is only tested.
-
-At any fork, whether on a journey or in a practice case:
-- A case has exactly one safe path, and each guide has a different posted pattern.
-- A pattern's words, read strictly, settle every answer, and its guide gives that answer. The proof
-  takes the meaning of each sentence from src/wording.stet, which was written by hand.
-- If you follow a sure plan, none of its questions is refused, and the answers leave only the safe
-  path. The search for such a plan gives up only if there's none.
-- An explanation rules a path out only if the answers can't fit that path being safe. Its argument
-  covers every way that the guides could share the patterns, and each step is true, taking the
-  earlier answers as you heard them. If it says that a path could be safe, its example fits the
-  answers.
-- An explanation's advice on what to ask comes from the last point at which there was a sure plan.
-
-On a journey (practice cases follow the first four rules too, but that isn't proved):
-- Asking, nudging and walking change neither the safe path nor any guide's pattern.
-- A question that the fork allows is answered exactly when you have one left, and uses up one.
-  Typing a question, having one refused and taking a nudge use up none.
-- Whatever a nudge offers is the first step of a sure plan.
-- Until you walk a path, what the fork's screen is drawn from tells nothing of the secret but the
-  answers. The code that picks the screen, and handles `?`, `q` and Tab, is only tested.
-- You earn a star exactly when the answers left only the path that you took, and you had no nudge at
-  that case. You lose a lantern exactly on a wrong turn, and never by taking the only path left.
-- The journey ends once you've lost the third lantern or passed the ninth fork. No fork is skipped.
-- A journey counts as under way from its first question, nudge or walk until its ending.
-- The best journey changes only when you pass the ninth fork. It's then the better of the old one
-  and this one, by stars and then lanterns.
-
-In practice cases:
-- With nothing picked, a deal that finishes always gives a case, and is never refused. That its
-  search finds one is checked on every deal, and tested at every fork.
-- A case has its fork's number of guides, paths and questions.
-- A case adds one to its fork's tried count at your first question, walk or nudge that suggests
-  something. It adds one to the proved count exactly when the answers left only the path that you
-  took, and you had no nudge. Dealing a case changes no tally.
-- While a pattern is picked, any case that's dealt posts it and the fork's own pattern. Any others
-  are ones that a journey meets before that fork. That a pick gets a case at all, and how many
-  patterns a case posts, are only tested.
-- Picking a pattern replaces the pick, or clears it if it's the same one. Neither picking nor a
-  refused deal uses up a case.
-- The pick outlasts dealing a case, playing it and starting a new journey. That the pick and the
-  tallies outlast Tab is only tested.
-
-With a save:
-- Once a save has been read, the game opens with its journey, marks, best journey and tallies. Only
-  `--seed` replaces the journey, and never one that's under way.
-- The game hands those same four things over to be saved. The checks on a saved case refuse no real
-  one, and change nothing in it. Finding, reading and writing the file, and leaving other files
-  alone, are only tested.
-
-**Enforced by the compiler**
-- The code that draws a fork, and the code that writes a wrong turn's explanation, are given neither
-  the case nor the seed.
-- The code that deals, plays and draws a practice case is given no journey, and the code that draws
-  the camp is given no case.
-- A journey's code can't ask for a case with a picked pattern.
-- The view can ask a question, walk a path or get a nudge only in answer to a key that was pressed.
-  It still holds the whole game and its seed, and that it gives nothing else away is only tested.
-
-**Checked whenever a case is made, or read from a save**
-- There's a sure plan within the allowance. The game finds it and plays it against every possible
-  secret. It's proved that this misses no secret, and that no case can exist without passing.
-
-**Only tested**
-- Every stage can always produce a case, and its par is the fewest questions that are sure to be
-  enough. So can every pick at every fork but the Parrot at the fifth, at par or one question above.
-  The tests win every case that can be generated, with any pick or none.
-- With no pick, or the fork's own, seed 1 deals the same practice case at each fork as it did before
-  there were picks. A journey has the same cases whatever is picked, and the pick isn't in the save.
-- Secrets are drawn evenly, and apart from the guides' personalities. Each is tested at one stage.
-- A seed gives the same cases whatever the player did at earlier forks. It's tested up to the sixth.
-- The keys can make every question that a plan may need.
-- The explanation's words. For sample cases at every stage, a test reads each sentence back and
-  checks it against a separate model of the guides. A page says that it takes the earlier answers as
-  heard exactly when a step points to #2 or later.
-- The screen shows the posted patterns, the answers and the questions left. For sample cases at
-  every stage, other secrets that fit the answers give the same text and styles, and the same
-  explanation of a wrong turn.
-- At 80 by 24, any patterns that a fork can post are shown whole, with both halves of each rule and
-  the notebook's marks beside them.
-- A capital does just what its small letter does, `Q` included. It's tested for every letter on each
-  kind of screen, in the dialog and in a window that's too small. So is Ctrl-H against Backspace.
-- A game that's restarted after every move plays as one that never stops, and a save from the first
-  release still opens. A save that's cut short or has any one bit changed is refused.
-- A result that's shown with no warning is in the save, through a kill, a power cut or a failing disk.
-  Of two games on one file, only one plays. A script kills the built game after each of nine forks.
-- A save that's been copied or moved over, emptied or added to is left alone. On each kind of screen,
-  `q` then asks first, and writes a save that has gone.
-- A save that's there is read or refused, whichever permission or disk fault is in the way.
-- Practice leaves the journey as it was, and looks the same whatever the journey's secret is. At the
-  first fork, its cases match the journey's about as often as chance would have it. No practice case
-  or explanation speaks of a star or a lantern.
-- The camp, which fits at 80 by 24, the warning that the game isn't being saved, and when `q` asks
-  first.
-- The ending is true of the journey, for every mix of crossings and lanterns.
-- The notebook, the help page, and how stars and lanterns are shown.
+- **One safe path (1).** It's proved that a case has exactly one, and that no move changes it.
+- **No luck is needed (2).** Each case is checked as it's made or read from a save: the game finds a
+  plan of questions, and plays it against every secret. It's proved that no case escapes this check,
+  that following the plan wins, and that a nudge offers the first step of such a plan if there is
+  one. That the search for a case finds one is only checked at each deal, and tested at every fork.
+  The number of questions to spare is only tested.
+- **Guides keep to their patterns (3).** It's proved that a pattern's words settle every answer, and
+  that its guide gives that answer. What the words mean was written by hand, in src/wording.stet.
+- **The allowance is exact (4).** It's proved that a question that the fork allows is answered just
+  when you have one left, and that nothing else uses one up.
+- **Explanations are honest (5).** The code that explains a wrong turn isn't given the secret. Its
+  reasoning is proved: a path is ruled out only if the answers can't fit it, each step is true of the
+  answers as heard, and each example fits them. Its sentences are only tested, on sample cases.
+- **The secret is kept (6).** On a journey, it's proved that until you walk, what the fork is drawn
+  from tells nothing of the secret but the answers. The code that picks the screen and handles `?`,
+  `q` and Tab holds the whole game and its seed, so the rest is only tested, as is practice. That
+  secrets are drawn evenly, and apart from the guides' personalities, is each tested at one fork.
+- **Stars and lanterns (7).** It's proved that they're won and lost just as the rule says, that no
+  fork is skipped, and that the journey ends with the third lantern or the ninth fork. The best
+  journey and the practice tallies are proved to be counted rightly too.
+- **Restarting changes nothing (9).** It's proved that the game hands its journey, marks, best
+  journey and tallies over to be saved, and opens with those that were read. As it opens, only
+  `--seed` replaces the journey, and never one that's under way. The bytes and the file are only
+  tested, through kills, power cuts and a failing disk.
+- **Practice is apart (10).** Its code is given no journey, and the compiler lets no journey ask for
+  a picked pattern. That a journey's cases don't depend on practice or picks is tested. That they
+  don't depend on what you did at earlier forks is tested up to the sixth.
+- **A pick is posted (12).** It's proved that any case that's dealt posts the pick and the fork's own
+  pattern. That a pick gets a case at all, how many patterns a case posts, and that the pick and the
+  tallies outlast Tab, are only tested.
+- **The rest is only tested.** That includes capitals (8), leaving other files alone (11), when `q`
+  asks (13), refusing a save that can't be reached (14), the notebook, the camp, the ending, and
+  that everything fits at 80 by 24.
 
 ## The code
 | In src/ | |
 |-|-|
 | guides, fork | The patterns and questions, and what follows from the answers |
 | wording, proofs/ | What the posted words mean, and the longer proofs |
-| solver, case, climb | Finding a sure plan, holding the secret, and generating each stage's cases |
+| solver, case | Finding a plan that needs no luck, and holding the secret |
+| climb | The nine forks, which the code calls stages, and how their cases are made |
+| play, desk, draft, notebook | One case in play, and what the player has in hand there |
+| journey, practice, stakes | The two things that a case is played for |
 | explain, debrief | The reasoning after a turn, and its wording |
-| journey, practice, desk, draft, notebook, app | The state of a game |
-| save, save_file, keeper | A save's bytes, its locked file, and when it's read and written |
+| app, quit | The whole game's state, and when `q` asks first |
+| save, save_file, keeper | A save's bytes, its locked file, and loading and saving the game |
 | people, places, words, story | Personalities, names and prose |
-| view, board, camp, island, page, ink, main | Keys and drawing |
+| view, board, camp, island, page, ink | Keys and drawing |
+| main | The command line, and when the game saves |
+
+A module's tests are beside it, as in camp.tests. Those that span modules are named for their
+subject, as in quitting.tests and picks.tests. They play the game through player.tests, which needs
+no terminal, or machine.tests, which runs the real program on a simulated machine. test/run.stet
+plays the built program.

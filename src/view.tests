@@ -26,6 +26,14 @@ test "a question is built from keys, asked by Enter, and goes in the transcript"
   expect screen.contains("#2 Bea, is Aria the Liar?                         Yes")
 }
 
+test "the example in README.md runs as shown" {
+  asked = screen_after("ab1\r")
+  expect asked.contains("#1 Aria, would Bea say the Reef is safe?          Yes")
+  expect asked.contains("h Honest   Never lies.") and asked.contains("l Liar     Always lies.")
+  expect screen_after("ab1\rg2\r").lines()[..2].map(line => "{line.trim()}")
+    == ["You take the Cove, and it's safe.", "★ Your answers proved it, and that earns a star."]
+}
+
 test "keys that aren't on offer do nothing, and a draft can be undone or dropped" {
   expect screen_after("c3zl\r\x7f") == screen_after("")
   expect screen_after("aa3\r") == screen_after("a")
